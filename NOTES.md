@@ -1,0 +1,18 @@
+# Notes
+
+## Open questions
+- **What should happen when a write or a sync fails?** SPEC.md only covers opening and reading. The driver doesn't answer that operation, prints `storage` and exits with 1. The change is then in the log wholly or not at all. In the library, the store fails every later call until it's opened again.
+- **May two programs use one folder at once?** SPEC.md doesn't say. They would hand out the same identifier twice, so the second one waits until the first has closed the folder.
+
+## Rules that must always hold
+1. A label's count is the number of asset fields that name it, so an identifier that an asset still names is never freed.
+2. An asset reads back with the labels that it was last given. No identifier stands for two labels, and no label has two identifiers.
+3. A new label gets the least identifier that wasn't live before its put, and a label that's live keeps its own.
+4. A well-formed put is refused only when it's for a new asset and the table is full. A refusal changes nothing.
+5. A change that was answered is never lost, and one that was interrupted is there wholly or not at all.
+6. Reopening or compacting never changes a later answer.
+7. A damaged log is reported, and never repaired, cut or guessed at.
+
+## Other rules
+- Fields are bytes, and needn't be UTF-8. A CR before the LF is part of the last field, so that line is malformed.
+- The one argument is always the folder, even if it looks like an option.
