@@ -1,0 +1,133 @@
+// Labels, their identifiers and how often each is named. It knows nothing of assets.
+
+pub type Id = Int where 1 <= it <= 999_999_999
+
+// A symbol as callers see it. The label is borrowed from the table.
+pub data Symbol { id: Id, count: Int, label: [u8] }
+
+pub data Entry { label: List<u8>, count: Int }
+
+// A log may use any identifiers, however far apart, so the free ones can't all be listed. Those
+// from `frontier` on are found by looking, and each free one below it is in `freed`.
+pub type Symbols {
+  pub readonly by_id: Map<Id, Entry> = Map(),
+  pub readonly by_label: Map<List<u8>, Id> = Map(),
+  frontier: Id = 1,
+  freed: Heap<Id> = Heap(),  // It may also hold identifiers that have been taken again.
+}
+  claim every _, entry in @by_id { entry.count > 0 }
+  claim every id, entry in @by_id { @by_label.get(entry.label) == id }
+  claim every label, id in @by_label { @by_id.get(id) is some(entry) and entry.label == label }
+  claim every id in 1..@frontier { @by_id.has(id) or @freed.items().has(id) }
+  claim every id in @freed.items() { id < @frontier }
+  claim is_heap(@freed.items(), is_less)
+
+fn is_less(a: Id, b: Id) -> Bool { a < b }
+
+pub fn Symbols.new() -> Symbols {
+  claim result.by_id.is_empty()
+
+  Symbols {}
+}
+
+pub spec fn Symbols.is_live(self, id: Id) -> Bool { @by_id.has(id) }
+
+pub spec fn Symbols.count_of(self, id: Id) -> Int {
+  if @by_id.get(id) is some(entry) { entry.count } else { 0 }
+}
+
+// True if the label can have this identifier: either it already does, or both are unused.
+pub fn Symbols.can_pair(self, id: Id, label: [u8]) -> Bool {
+  if @by_label.get(label) is some(known) { known == id } else { not @by_id.has(id) }
+}
+
+// Counts one more use of the label, and returns its identifier. A new label gets the least free
+// one.
+pub fn Symbols.acquire(edit self, label: [u8]) -> Id {
+  claim if (old @by_label).get(label) is some(known) {
+    result == known
+  } else {
+    not (old self).is_live(result) and every id in 1..result { (old self).is_live(id) }
+  }
+
+  claim has_gained(old self, self, result, label)
+
+  id = @by_label.get(label) else @least_free()
+  @acquire_as(id, label)
+  id
+}
+
+// Counts one more use of the label, under an identifier that the caller has chosen.
+pub fn Symbols.acquire_as(edit self, id: Id, label: [u8]) {
+  proved require @can_pair(id, label)
+  claim has_gained(old self, self, id, label)
+
+  if edit @by_id.get(id) is some(entry) {
+    entry.count += 1
+  } else {
+    @by_id.put(id, Entry { label, count: 1 })
+    @by_label.put(label, id)
+  }
+}
+
+// True if the only difference is one more use of this label, under this identifier.
+pub spec fn has_gained(before: Symbols, after: Symbols, id: Id, label: [u8]) -> Bool {
+  after.count_of(id) == before.count_of(id) + 1
+    and after.by_label.get(label) == id
+    and (every other: Id {
+      other == id or after.by_id.get(other) == before.by_id.get(other)
+    })
+    and every other: List<u8> {
+      other == label or after.by_label.get(other) == before.by_label.get(other)
+    }
+}
+
+// Counts one use less. With the last one, the symbol vanishes and its identifier is free.
+pub fn Symbols.release(edit self, id: Id) {
+  proved require @is_live(id)
+  claim @count_of(id) == (old self).count_of(id) - 1
+  claim if @is_live(id) { @by_id[id].label == (old @by_id)[id].label }
+  claim every other: Id { other == id or @by_id.get(other) == (old @by_id).get(other) }
+
+  if @by_id[id].count > 1 {
+    @by_id[id].count -= 1
+    return
+  }
+
+  @by_label.swap_remove(@by_id[id].label)
+  @by_id.swap_remove(id)
+  if id < @frontier { @freed.push(id, is_less) }
+}
+
+// The frontier never moves back, so each identifier is passed over only once.
+fn Symbols.least_free(edit self) -> Id {
+  claim not @is_live(result) and every id in 1..result { @is_live(id) }
+  claim identical(@by_id, old @by_id) and identical(@by_label, old @by_label)
+
+  while @freed.peek() is some(id) {
+    if not @by_id.has(id) { return id }
+    @freed.pop(is_less)
+  }
+
+  while @by_id.has(@frontier) { @frontier += 1 }
+  @frontier
+}
+
+pub fn Symbols.find(self, label: [u8]) -> Symbol? {
+  from self
+
+  id = try @by_label.get(label)
+  entry = @by_id[id]
+  Symbol { id, count: entry.count, label: entry.label }
+}
+
+// Returns every symbol, by ascending identifier.
+pub fn Symbols.list(self) -> List<Symbol> {
+  var all = List<Symbol>()
+  for id, entry in @by_id {
+    all.push(Symbol { id, count: entry.count, label: entry.label })
+  }
+
+  all.sort_by_int(symbol => symbol.id)
+  all
+}
