@@ -36,6 +36,17 @@ pub spec fn Symbols.count_of(self, id: Id) -> Int {
   if @by_id.get(id) is some(entry) { entry.count } else { 0 }
 }
 
+pub spec fn Symbols.pairs(self, id: Id, label: [u8]) -> Bool {
+  @by_id.get(id) is some(entry) and entry.label == label
+}
+
+// True if each identifier that's live in both tables has the same label in both.
+pub spec fn keeps_labels(before: Symbols, after: Symbols) -> Bool {
+  every id: Id {
+    if before.is_live(id) and after.is_live(id) { after.by_id[id].label == before.by_id[id].label }
+  }
+}
+
 // True if the label can have this identifier: either it already does, or both are unused.
 pub fn Symbols.can_pair(self, id: Id, label: [u8]) -> Bool {
   if @by_label.get(label) is some(known) { known == id } else { not @by_id.has(id) }

@@ -1,0 +1,80 @@
+// What the step function promises, in the words of SPEC.md. Only claims use this, and it calls none
+// of the code that it judges.
+part of inventory
+
+spec fn is_right_put(
+  before: Inventory,
+  after: Inventory,
+  tag: [u8],
+  labels: Labels,
+  answer: Answer,
+) -> Bool {
+  is_valid = fields.is_valid(tag) and labels.are_valid()
+  fits = before.assets.has(tag) or before.assets.size < 1_000_000
+
+  // P2: a valid put is accepted exactly when its tag exists or there's room.
+  (answer is :stored(_)) == (is_valid and fits)
+    and (answer is :refused(:full)) == (is_valid and not fits)
+    and if answer is :stored(ids) {
+      are_assigned(before.symbols, labels, ids)  // P3
+        and after.assets.get(tag) == ids
+        and stand_for(after.symbols, ids, labels)
+        and keeps_others(before, after, tag)
+    } else {
+      answer is :refused(_)
+    }
+}
+
+spec fn is_right_del(before: Inventory, after: Inventory, tag: [u8], answer: Answer) -> Bool {
+  if fields.is_valid(tag) and before.assets.has(tag) {
+    answer is :deleted and not after.assets.has(tag) and keeps_others(before, after, tag)
+  } else {
+    answer is :refused(_)
+  }
+}
+
+spec fn Labels.are_valid(self) -> Bool {
+  fields.is_valid(@host) and fields.is_valid(@model) and fields.is_valid(@location)
+}
+
+// R2, for the three fields in order. A label that's repeated in the put has one identifier.
+spec fn are_assigned(before: Symbols, labels: Labels, ids: Ids) -> Bool {
+  is_host_right = is_assigned(before, [], labels.host, ids.host)
+  is_model_right = if labels.model == labels.host {
+    ids.model == ids.host
+  } else {
+    is_assigned(before, [ids.host], labels.model, ids.model)
+  }
+
+  is_location_right = if labels.location == labels.host {
+    ids.location == ids.host
+  } else if labels.location == labels.model {
+    ids.location == ids.model
+  } else {
+    is_assigned(before, [ids.host, ids.model], labels.location, ids.location)
+  }
+
+  is_host_right and is_model_right and is_location_right
+}
+
+// An existing label keeps its identifier. A new one gets the least that's neither live nor taken.
+spec fn is_assigned(before: Symbols, taken: [Id], label: [u8], id: Id) -> Bool {
+  if before.by_label.get(label) is some(known) { return id == known }
+  not before.is_live(id)
+    and not taken.has(id)
+    and every less in 1..id { before.is_live(less) or taken.has(less) }
+}
+
+spec fn stand_for(symbols: Symbols, ids: Ids, labels: Labels) -> Bool {
+  symbols.pairs(ids.host, labels.host)
+    and symbols.pairs(ids.model, labels.model)
+    and symbols.pairs(ids.location, labels.location)
+}
+
+// The harm to rule out: a change to one asset adds, loses or relabels another. With P1, an asset's
+// identifiers are live both before and after, so it reads back the same.
+spec fn keeps_others(before: Inventory, after: Inventory, tag: [u8]) -> Bool {
+  keeps_labels(before.symbols, after.symbols) and every other: List<u8> {
+    other == tag or after.assets.get(other) == before.assets.get(other)
+  }
+}
