@@ -14,6 +14,9 @@ pub type Change = put(tag: [u8], labels: Labels) | del(tag: [u8])
 pub type Refusal = malformed | long | missing | full
 pub type Answer = stored(Ids) | deleted | refused(Refusal)
 
+// A change as the log keeps it, with the identifiers that it was given.
+pub type Record = put(tag: [u8], labels: Labels, ids: Ids) | del(tag: [u8])
+
 pub type Inventory { assets: Map<List<u8>, Ids>, symbols: Symbols }
   // P1: every count equals the number of fields that name its identifier...
   claim every id: Id { @symbols.count_of(id) == references(@assets, id) }
@@ -62,11 +65,7 @@ fn Inventory.put(edit self, tag: [u8], labels: Labels) -> Answer {
   claim is_right_put(old self, self, tag, labels, result)
   claim if result is :refused(_) { identical(self, old self) }
 
-  if field_refusal([tag, labels.host, labels.model, labels.location]) is some(reason) {
-    return :refused(reason)
-  }
-
-  if not @has_room_for(tag) { return :refused(:full) }
+  if @put_refusal(tag, labels) is some(reason) { return :refused(reason) }
 
   // The old labels are released last, so that this put can't reuse their identifiers.
   ids = acquire(edit @symbols, labels)
@@ -85,14 +84,75 @@ fn Inventory.del(edit self, tag: [u8]) -> Answer {
   :deleted
 }
 
+// Repeats a recorded change. Returns false, and changes nothing, if the record breaks R6.
+pub fn Inventory.replay(edit self, record: Record) -> Bool {
+  claim result == can_follow(old self, record)
+  claim if not result { identical(self, old self) }
+  claim if result and record is :put(tag, labels, ids) {
+    has_stored(old self, self, tag, labels, ids)
+  }
+
+  claim if result and record is :del(tag) { has_deleted(old self, self, tag) }
+
+  match record {
+    :put(tag, labels, ids) => @replay_put(tag, labels, ids)
+    :del(tag) => @del(tag) is :deleted
+  }
+}
+
+fn Inventory.replay_put(edit self, tag: [u8], labels: Labels, ids: Ids) -> Bool {
+  claim result == can_follow(old self, :put(tag, labels, ids))
+  claim if result {
+    has_stored(old self, self, tag, labels, ids)
+  } else {
+    identical(self, old self)
+  }
+
+  if @put_refusal(tag, labels) is not none or not can_pair(@symbols, labels, ids) { return false }
+  acquire_as(edit @symbols, labels, ids)
+  attach(edit @assets, edit @symbols, tag, ids)
+  true
+}
+
+fn Inventory.put_refusal(self, tag: [u8], labels: Labels) -> Refusal? {
+  if field_refusal([tag, labels.host, labels.model, labels.location]) is some(reason) {
+    return reason
+  }
+
+  if @assets.size >= max_assets and not @assets.has(tag) { return :full }
+  none
+}
+
+// True if the three pairs agree with each other, and with the live symbols.
+fn can_pair(symbols: Symbols, labels: Labels, ids: Ids) -> Bool {
+  claim result == are_one_to_one(symbols, labels, ids)
+
+  (ids.host == ids.model) == (labels.host == labels.model)
+    and (ids.host == ids.location) == (labels.host == labels.location)
+    and (ids.model == ids.location) == (labels.model == labels.location)
+    and symbols.can_pair(ids.host, labels.host)
+    and symbols.can_pair(ids.model, labels.model)
+    and symbols.can_pair(ids.location, labels.location)
+}
+
 fn acquire(edit symbols: Symbols, labels: Labels) -> Ids {
   claim are_assigned(old symbols, labels, result)
+  claim are_one_to_one(old symbols, labels, result)
   claim has_gained_all(old symbols, symbols, result, labels)
 
   host = symbols.acquire(labels.host)
   model = symbols.acquire(labels.model)
   location = symbols.acquire(labels.location)
   Ids { host, model, location }
+}
+
+fn acquire_as(edit symbols: Symbols, labels: Labels, ids: Ids) {
+  proved require can_pair(symbols, labels, ids)
+  claim has_gained_all(old symbols, symbols, ids, labels)
+
+  symbols.acquire_as(ids.host, labels.host)
+  symbols.acquire_as(ids.model, labels.model)
+  symbols.acquire_as(ids.location, labels.location)
 }
 
 spec fn has_gained_all(before: Symbols, after: Symbols, ids: Ids, labels: Labels) -> Bool {
@@ -129,8 +189,6 @@ fn release(edit symbols: Symbols, ids: Ids) {
   symbols.release(ids.model)
   symbols.release(ids.location)
 }
-
-fn Inventory.has_room_for(self, tag: [u8]) -> Bool { @assets.size < max_assets or @assets.has(tag) }
 
 // A malformed field is reported first, even if an earlier one is too long.
 fn field_refusal(given: [[u8]]) -> Refusal? {

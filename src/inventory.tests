@@ -39,3 +39,37 @@ test "malformed comes before long, and long before missing" {
   expect inventory.find("{long}\n") fails :malformed
   expect inventory.list().is_empty()
 }
+
+fn recorded(tag: Str, labels: Labels, host: Id, model: Id, location: Id) -> Record {
+  :put(tag, labels, Ids { host, model, location })
+}
+
+test "replay keeps the recorded identifiers, and rebuilds the counts" {
+  var inventory = Inventory.new()
+  expect inventory.replay(recorded("a", labels("h", "h", "h"), 7, 7, 7))
+  expect inventory.replay(recorded("b", labels("n", "h", "r"), 2, 7, 999_999_999))
+  expect inventory.find("h") == Symbol { id: 7, count: 4, label: "h" }
+  expect inventory.step(:put("c", labels("x", "y", "r"))) == stored(1, 3, 999_999_999)
+
+  // Once a symbol has vanished, both its identifier and its label can be paired anew.
+  expect inventory.replay(:del("b"))
+  expect inventory.replay(recorded("d", labels("other", "n", "h"), 2, 8, 7))
+}
+
+test "replay rejects a record that can't follow the earlier ones" {
+  var inventory = Inventory.new()
+  expect inventory.replay(recorded("a", labels("h", "h", "h"), 7, 7, 7))
+  expect not inventory.replay(
+    each(
+      recorded("b", labels("x", "y", "z"), 1, 2, 7),  // a live identifier, for a new label
+      recorded("b", labels("x", "h", "z"), 1, 2, 3),  // a live label, with a new identifier
+      recorded("a", labels("x", "x", "x"), 7, 7, 7),  // an identifier that this very put frees
+      recorded("a", labels("h", "h", "h"), 8, 8, 8),  // a label that this very put frees
+      recorded("b", labels("x", "y", "z"), 1, 2, 1),  // two labels in one record
+      recorded("b", labels("x", "y", "y"), 1, 2, 3),  // two identifiers in one record
+      recorded("", labels("x", "y", "z"), 1, 2, 3),
+      :del("b"),
+    )
+  )
+  expect inventory.list() == [Symbol { id: 7, count: 3, label: "h" }]
+}

@@ -1,5 +1,5 @@
-// What the step function promises, in the words of SPEC.md. Only claims use this, and it calls none
-// of the code that it judges.
+// What step and replay promise, in the words of SPEC.md. Only claims use this, and it calls none of
+// the code that it judges.
 part of inventory
 
 spec fn is_right_put(
@@ -17,9 +17,8 @@ spec fn is_right_put(
     and (answer is :refused(:full)) == (is_valid and not fits)
     and if answer is :stored(ids) {
       are_assigned(before.symbols, labels, ids)  // P3
-        and after.assets.get(tag) == ids
-        and stand_for(after.symbols, ids, labels)
-        and keeps_others(before, after, tag)
+        and has_stored(before, after, tag, labels, ids)
+        and can_follow(before, :put(tag, labels, ids))  // Recovery won't call its record damaged.
     } else {
       answer is :refused(_)
     }
@@ -27,10 +26,46 @@ spec fn is_right_put(
 
 spec fn is_right_del(before: Inventory, after: Inventory, tag: [u8], answer: Answer) -> Bool {
   if fields.is_valid(tag) and before.assets.has(tag) {
-    answer is :deleted and not after.assets.has(tag) and keeps_others(before, after, tag)
+    answer is :deleted and has_deleted(before, after, tag)
   } else {
     answer is :refused(_)
   }
+}
+
+// R6, apart from a line's checksum and form.
+spec fn can_follow(before: Inventory, record: Record) -> Bool {
+  match record {
+    :put(tag, labels, ids) => fields.is_valid(tag)
+      and labels.are_valid()
+      and (before.assets.has(tag) or before.assets.size < 1_000_000)
+      and are_one_to_one(before.symbols, labels, ids)
+    :del(tag) => fields.is_valid(tag) and before.assets.has(tag)
+  }
+}
+
+// No identifier is paired with two labels, and no label with two identifiers.
+spec fn are_one_to_one(live: Symbols, labels: Labels, ids: Ids) -> Bool {
+  pairs = [(ids.host, labels.host), (ids.model, labels.model), (ids.location, labels.location)]
+  every pair in pairs {
+    (every other in pairs { (other.0 == pair.0) == (other.1 == pair.1) })
+      and every id, entry in live.by_id { (id == pair.0) == (entry.label == pair.1) }
+  }
+}
+
+spec fn has_stored(
+  before: Inventory,
+  after: Inventory,
+  tag: [u8],
+  labels: Labels,
+  ids: Ids,
+) -> Bool {
+  after.assets.get(tag) == ids
+    and stand_for(after.symbols, ids, labels)
+    and keeps_others(before, after, tag)
+}
+
+spec fn has_deleted(before: Inventory, after: Inventory, tag: [u8]) -> Bool {
+  not after.assets.has(tag) and keeps_others(before, after, tag)
 }
 
 spec fn Labels.are_valid(self) -> Bool {
