@@ -23,6 +23,7 @@ pub type Inventory { assets: Map<List<u8>, Ids>, symbols: Symbols }
   // ...and every identifier that's named has a symbol.
   claim every _, ids in @assets { are_live(@symbols, ids) }
   claim @assets.size <= 1_000_000
+  claim @symbols.total() == 3 * @assets.size  // So the identifiers can't run out.
 
 spec fn references(assets: Map<List<u8>, Ids>, id: Id) -> Int {
   assets.values().sum(ids => ids.count_of(id))
@@ -48,6 +49,8 @@ pub fn Inventory.new() -> Inventory { Inventory { assets: Map(), symbols: Symbol
 
 // Makes the change, or refuses it.
 pub fn Inventory.step(edit self, change: Change) -> Answer {
+  claim never panics
+  claim terminates
   claim match change {
     :put(tag, labels) => is_right_put(old self, self, tag, labels, result)
     :del(tag) => is_right_del(old self, self, tag, result)
@@ -136,6 +139,7 @@ fn can_pair(symbols: Symbols, labels: Labels, ids: Ids) -> Bool {
 }
 
 fn acquire(edit symbols: Symbols, labels: Labels) -> Ids {
+  proved require symbols.total() <= 3 * max_assets
   claim are_assigned(old symbols, labels, result)
   claim are_one_to_one(old symbols, labels, result)
   claim has_gained_all(old symbols, symbols, result, labels)
@@ -158,6 +162,7 @@ fn acquire_as(edit symbols: Symbols, labels: Labels, ids: Ids) {
 spec fn has_gained_all(before: Symbols, after: Symbols, ids: Ids, labels: Labels) -> Bool {
   stand_for(after, ids, labels)
     and keeps_labels(before, after)
+    and after.total() == before.total() + 3
     and every id: Id { after.count_of(id) == before.count_of(id) + ids.count_of(id) }
 }
 
@@ -173,6 +178,7 @@ fn attach(edit assets: Map<List<u8>, Ids>, edit symbols: Symbols, tag: [u8], ids
   claim keeps_labels(old symbols, symbols)
   claim assets.get(tag) == ids
   claim every other: List<u8> { other == tag or assets.get(other) == (old assets).get(other) }
+  claim symbols.total() == (old symbols).total() - 3 * Int((old assets).has(tag))
   claim assets.size == (old assets).size + Int(not (old assets).has(tag))
 
   if assets.put(tag, ids) is some(replaced) { release(edit symbols, replaced) }

@@ -36,6 +36,9 @@ pub spec fn Symbols.count_of(self, id: Id) -> Int {
   if @by_id.get(id) is some(entry) { entry.count } else { 0 }
 }
 
+// The sum of all the counts.
+pub spec fn Symbols.total(self) -> Int { @by_id.values().sum(entry => entry.count) }
+
 pub spec fn Symbols.pairs(self, id: Id, label: [u8]) -> Bool {
   @by_id.get(id) is some(entry) and entry.label == label
 }
@@ -55,6 +58,7 @@ pub fn Symbols.can_pair(self, id: Id, label: [u8]) -> Bool {
 // Counts one more use of the label, and returns its identifier. A new label gets the least free
 // one.
 pub fn Symbols.acquire(edit self, label: [u8]) -> Id {
+  proved require @total() < 999_999_999
   claim if (old @by_label).get(label) is some(known) {
     result == known
   } else {
@@ -73,6 +77,7 @@ pub fn Symbols.acquire_as(edit self, id: Id, label: [u8]) {
   proved require @can_pair(id, label)
   claim has_gained(old self, self, id, label)
 
+  prove @count_of(id) <= @total()
   if edit @by_id.get(id) is some(entry) {
     entry.count += 1
   } else {
@@ -84,6 +89,7 @@ pub fn Symbols.acquire_as(edit self, id: Id, label: [u8]) {
 // True if the only difference is one more use of this label, under this identifier.
 pub spec fn has_gained(before: Symbols, after: Symbols, id: Id, label: [u8]) -> Bool {
   after.count_of(id) == before.count_of(id) + 1
+    and after.total() == before.total() + 1
     and after.by_label.get(label) == id
     and (every other: Id {
       other == id or after.by_id.get(other) == before.by_id.get(other)
@@ -96,7 +102,7 @@ pub spec fn has_gained(before: Symbols, after: Symbols, id: Id, label: [u8]) -> 
 // Counts one use less. With the last one, the symbol vanishes and its identifier is free.
 pub fn Symbols.release(edit self, id: Id) {
   proved require @is_live(id)
-  claim @count_of(id) == (old self).count_of(id) - 1
+  claim @count_of(id) == (old self).count_of(id) - 1 and @total() == (old self).total() - 1
   claim if @is_live(id) { @by_id[id].label == (old @by_id)[id].label }
   claim every other: Id { other == id or @by_id.get(other) == (old @by_id).get(other) }
 
@@ -112,6 +118,9 @@ pub fn Symbols.release(edit self, id: Id) {
 
 // The frontier never moves back, so each identifier is passed over only once.
 fn Symbols.least_free(edit self) -> Id {
+  proved require @by_id.size < 999_999_999
+  claim never panics
+  claim terminates
   claim not @is_live(result) and every id in 1..result { @is_live(id) }
   claim identical(@by_id, old @by_id) and identical(@by_label, old @by_label)
 
@@ -120,8 +129,23 @@ fn Symbols.least_free(edit self) -> Id {
     @freed.pop(is_less)
   }
 
-  while @by_id.has(@frontier) { @frontier += 1 }
+  while @by_id.has(@frontier) {
+    decreases 999_999_999 - @frontier
+
+    proof size_covers_run(@by_id, @frontier)
+    @frontier += 1
+  }
+
   @frontier
+}
+
+proof fn size_covers_run(by_id: Map<Id, Entry>, last: Id) {
+  require every id in 1..=last { by_id.has(id) }
+  claim last <= by_id.size
+
+  keys = by_id.entry_list().map(entry => Int(entry.key))
+  prove every id in 1..=last { keys.has(id) }
+  pigeonhole(range_list(1, last + 1), id => id, keys)
 }
 
 pub fn Symbols.find(self, label: [u8]) -> Symbol? {
