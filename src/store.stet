@@ -1,0 +1,129 @@
+// The library: an inventory that's kept in a data folder.
+import io
+import ./inventory { Answer, Ids, Inventory, Labels, Record }
+import ./records
+import ./symbols { Symbol }
+
+// The first line of the log that breaks R6, counting from 1.
+pub data Damaged { line_number: Int }
+
+Damaged is Shown {
+  fn text(self) -> LogLine { "damaged line {@line_number}" }
+}
+
+// A call fails with a `Refusal`, which changes nothing, or with an `io.Error`. After an `io.Error`,
+// memory may be ahead of the disk, so every call fails with `closed`. Drop the store, and open it
+// again.
+pub unique type Store {
+  folder: Path,
+  inventory: Inventory,
+  log: io.Appender?,  // It's taken out for each write, and put back only if that succeeds.
+  lock: io.Lock,
+}
+
+// Creates the folder if it's absent, waits until no other store has it open, and recovers.
+pub fn Store.open(folder: Path) -> Store {
+  claim if fails Damaged(_) { io.Appender.cut_to never called }
+
+  io.make_folders(folder)
+
+  // The lock is on the folder, since compacting replaces the log.
+  lock = io.lock("{folder}/")
+  var log = io.open_appender(log_path(folder))
+  var inventory = Inventory.new()
+  end = replay_log(log.file, edit inventory)
+  if end < log.size { log.cut_to(end) }
+
+  // An earlier run may have been killed before its sync, and our answers will rely on what it
+  // wrote.
+  log.sync()
+  Store { folder, inventory, log, lock }
+}
+
+fn log_path(folder: Path) -> Path { "{folder}/labels.log" }
+
+// Returns the offset at which the last complete line ends.
+fn replay_log(file: io.File, edit inventory: Inventory) -> Int {
+  var reader = file.reader(), line_number = 1
+  loop {
+    _ = reader.fill(records.max_line_bytes)
+    line_size = reader.buffered().find('\n') else break
+    record = records.decode(reader.buffered()[..line_size]) else fail Damaged { line_number }
+    if not inventory.replay(record) { fail Damaged { line_number } }
+    reader.skip(line_size + 1)
+    line_number += 1
+  }
+
+  // What's left is a torn write, unless it's a line too long to be a record. Neither is held whole.
+  end = reader.position()
+  while reader.next() is some(chunk) {
+    if chunk.has('\n') { fail Damaged { line_number } }
+  }
+
+  end
+}
+
+// Creates or replaces an asset, and returns its identifiers once the change is on the disk.
+pub fn Store.put(edit self, tag: [u8], labels: Labels) -> Ids {
+  claim if succeeds {
+    io.Appender.add.calls.size == 1 and io.Appender.sync returned _
+  }
+
+  claim before io.Appender.sync(_) { io.Appender.add returned _ }
+
+  @check_open()
+  match @inventory.step(:put(tag, labels)) {
+    :stored(ids) => {
+      @append(:put(tag, labels, ids))
+      ids
+    }
+    :refused(reason) => fail reason
+    :deleted => panic("a put deletes nothing")
+  }
+}
+
+// Deletes an asset, and returns once the change is on the disk.
+pub fn Store.del(edit self, tag: [u8]) {
+  claim if succeeds {
+    io.Appender.add.calls.size == 1 and io.Appender.sync returned _
+  }
+
+  claim before io.Appender.sync(_) { io.Appender.add returned _ }
+
+  @check_open()
+  if @inventory.step(:del(tag)) is :refused(reason) { fail reason }
+  @append(:del(tag))
+}
+
+pub fn Store.get(self, tag: [u8]) -> Labels {
+  from self
+
+  @check_open()
+  @inventory.get(tag)
+}
+
+pub fn Store.find(self, label: [u8]) -> Symbol {
+  from self
+
+  @check_open()
+  @inventory.find(label)
+}
+
+// Returns every symbol, by ascending identifier.
+pub fn Store.list(self) -> List<Symbol> {
+  @check_open()
+  @inventory.list()
+}
+
+fn Store.append(edit self, record: Record) {
+  var log = @log.take() else fail @closed()
+  log.add(records.encode(record))
+  log.sync()
+  @log = log
+}
+
+fn Store.check_open(self) {
+  if @log is none { fail @closed() }
+}
+
+fn Store.closed(self) -> io.Error { io.error(log_path(@folder), :closed) }
