@@ -1,7 +1,35 @@
 // The driver. It takes a data folder, and answers each line of standard input.
 import io
+import ./protocol
+import ./store { Damaged, Store }
+
+// A standard stream failed, and not the storage.
+type StreamError { cause: io.Error }
+
+fn serve(folder: Path) {
+  var store = Store.open(folder), input = io.stdin()
+
+  // Unlike `read_line`, this keeps a CR, which has to make its line malformed.
+  while (input.read_until('\n') catch cause { fail StreamError { cause } }) is some(line) {
+    if line.is_empty() { continue }
+    protocol.answer(edit store, line, bytes => Stdout.write(bytes))
+
+    // Each answer goes out before the next operation, so a kill leaves at most one change in doubt.
+    if Stdout.flush() is :failed(reason) {
+      fail StreamError { cause: io.Error { path: "standard output", reason } }
+    }
+  }
+}
 
 fn main() -> u8 {
-  [_folder] = Env.args() else return io.report(2, "usage: labels FOLDER")
+  [folder] = Env.args() else return io.report(2, "usage: labels FOLDER")
+  serve("{folder}") catch e {
+    return match e {
+      Damaged(damage) => io.report(3, "{damage}")
+      io.Error(cause) => io.report(1, "storage: {cause}")
+      StreamError(stream) => io.report(1, "{stream.cause}")
+    }
+  }
+
   0
 }

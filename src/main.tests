@@ -1,5 +1,5 @@
 // These tests run the real main on a simulated machine.
-import server/scenarios { CommandResult, run_command }
+import server/scenarios { CommandResult, becomes_true, read_file, run_command, start_command }
 
 fn with_driver(files: [(Str, [u8])] = [], scene: fn()) {
   scenarios.run(main, autostart: false, files: files, scene)
@@ -9,5 +9,102 @@ test "the driver takes exactly one argument" with scenarios {
   with_driver(() => {
     expect run_command(each("", "db other"))
       == CommandResult { exit_code: 2, stderr: "usage: labels FOLDER\n" }
+  })
+}
+
+// Runs the driver on the folder db, and returns what it printed.
+fn answers(input: [u8]) -> Text {
+  result = run_command("db", input: input)
+  expect result.exit_code == 0 and result.stderr == ""
+  result.stdout
+}
+
+test "assets share their labels, across runs" with scenarios {
+  with_driver(() => {
+    expect answers("put|pc1|web1|T14|HQ\nput|pc2|web2|T14|HQ\nlist\n")
+      == "ok 1 2 3\nok 4 2 3\n1|1|web1\n2|2|T14\n3|2|HQ\n4|1|web2\nend\n"
+    expect answers("del|pc1\nput|pc3|web3|T14|Lab 2\nget|pc2\n") == "ok\nok 1 2 5\nweb2|T14|HQ\n"
+    expect answers("list\nget|pc1\n")
+      == "1|1|web3\n2|2|T14\n3|1|HQ\n4|1|web2\n5|1|Lab 2\nend\nerror missing\n"
+  })
+}
+
+test "an identifier is free only after the put that drops it" with scenarios {
+  with_driver(() => {
+    expect answers("put|a|x|x|y\nfind|x\nput|a|z|z|y\nfind|x\nput|b|Y|y|z\nput|b|Y|y|z\nlist\n")
+      == "ok 1 1 2\n1|2|x\nok 3 3 2\nerror missing\nok 1 2 3\nok 1 2 3\n1|1|Y\n2|2|y\n3|3|z\nend\n"
+  })
+}
+
+test "the driver goes on after a refusal, an empty line or a missing LF" with scenarios {
+  with_driver(() => {
+    expect answers("put|a|x||y\nput|a|x\n\nfrob\ndel|a\nget|\nlist")
+      == "error malformed\nerror malformed\nerror malformed\nerror missing\nerror malformed\nend\n"
+  })
+}
+
+test "nothing is trimmed from a line" with scenarios {
+  lines = [
+    "list\r",
+    "\r",
+    " list",
+    "list|",
+    "\u{feff}list",
+    "put|a|x|y|z\r",
+    "put|a|x|y|z|",
+    "get|a|b",
+  ]
+  with_driver(() => {
+    for line in lines { expect answers("{line}\n") == "error malformed\n" }
+    expect answers("put| |x|x | x\nget| \n") == "ok 1 2 3\nx|x | x\n"
+  })
+}
+
+test "a field may have 255 bytes" with scenarios {
+  most = "x".repeat(255)
+  with_driver(() => {
+    expect answers("put|{most}|{most}|y|z\nput|a|x|{most}x|z\nput|{most}x|x||z\nfrob|{most}x\n")
+      == "ok 1 2 3\nerror long\nerror malformed\nerror malformed\n"
+    expect answers("get|{most}\n") == "{most}|y|z\n"
+  })
+}
+
+test "recovery cuts a torn write, and ignores labels.tmp" with scenarios {
+  with_driver(
+    [("db/labels.log", "404506fc put|a|7|h|7|h|7|h\n1234abcd del|"), ("db/labels.tmp", "junk\n")],
+    () => {
+      expect answers("find|h\nput|b|n|h|r\n") == "7|3|h\nok 1 7 2\n"
+      expect answers("list\nget|a\n") == "1|1|n\n2|1|r\n7|4|h\nend\nh|h|h\n"
+    },
+  )
+}
+
+test "a damaged line stops the driver" with scenarios {
+  log = "404506fc put|a|7|h|7|h|7|h\n404506fc put|b|7|h|7|h|7|h\n"
+  with_driver([("db/labels.log", log), ("db/labels.tmp", "junk\n")], () => {
+    expect run_command("db", input: "list\n")
+      == CommandResult { exit_code: 3, stderr: "damaged line 2\n" }
+    expect read_file("db/labels.log") == log and read_file("db/labels.tmp") == "junk\n"
+  })
+}
+
+test "a folder or a log that can't be opened stops the driver" with scenarios {
+  path = each("db", "db/labels.log/file")
+  with_driver([(path, "not a folder")], () => {
+    result = run_command("db", input: "list\n")
+    expect result.exit_code == 1 and result.stdout == "" and result.stderr.starts_with("storage: ")
+    expect read_file(path) == "not a folder"
+  })
+}
+
+test "each line is answered before the next one arrives" with scenarios {
+  with_driver(() => {
+    driver = start_command("db")
+    driver.type_text("put|a|x|x|y\nfin")
+    expect becomes_true(1s, () => driver.stdout() == "ok 1 1 2\n")
+    driver.type_text("d|x\n")
+    expect becomes_true(1s, () => driver.stdout() == "ok 1 1 2\n1|2|x\n")
+    driver.close_input()
+    expect driver.wait_for_exit(1s) == 0
   })
 }

@@ -22,3 +22,25 @@ expect 2 '' ''
 grep -q usage err
 expect 2 '' 'list\n' db other
 test ! -e db
+
+# Bytes that aren't UTF-8 come back as they were, in this run and the next.
+expect 0 'ok 1 1 2\n\377|\377|y\n' 'put|\200|\377|\377|y\nget|\200\n' db
+expect 0 '1|2|\377\n2|1|y\nend\n' 'list' db
+
+# Any argument is a folder, which is made along with those above it.
+for folder in --help -x a/b/c "$PWD/d/e" f/ .; do
+  expect 0 'ok 1 2 3\n' 'put|a|x|y|z\n' "$folder"
+  test -s "$folder/labels.log"
+done
+
+echo text > file
+for folder in file file/db ''; do
+  expect 1 '' 'list\n' "$folder"
+  grep -q storage err
+done
+
+printf 'junk\ntorn' >> db/labels.log
+cp db/labels.log before
+expect 3 '' 'list\n' db
+grep -qx 'damaged line 2' err
+cmp before db/labels.log
