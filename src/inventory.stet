@@ -232,3 +232,11 @@ pub fn Inventory.find(self, label: [u8]) -> Symbol {
 
 // Returns every symbol, by ascending identifier.
 pub fn Inventory.list(self) -> List<Symbol> { @symbols.list() }
+
+// Passes `handle` one put for each asset, in bytewise tag order. Replaying those gives this state.
+pub fn Inventory.each_record<E>(self, handle: fn(Record) fails E) {
+  var assets = List<([u8], Ids)>()
+  for tag, ids in @assets { assets.push((tag[..], ids)) }
+  assets.sort_by(asset => asset.0)
+  for (tag, ids) in assets { handle(:put(tag, @labels_of(ids), ids)) }
+}

@@ -23,7 +23,8 @@ test "assets share their labels, across runs" with scenarios {
   with_driver(() => {
     expect answers("put|pc1|web1|T14|HQ\nput|pc2|web2|T14|HQ\nlist\n")
       == "ok 1 2 3\nok 4 2 3\n1|1|web1\n2|2|T14\n3|2|HQ\n4|1|web2\nend\n"
-    expect answers("del|pc1\nput|pc3|web3|T14|Lab 2\nget|pc2\n") == "ok\nok 1 2 5\nweb2|T14|HQ\n"
+    expect answers("del|pc1\nput|pc3|web3|T14|Lab 2\nget|pc2\ncompact\n")
+      == "ok\nok 1 2 5\nweb2|T14|HQ\nok\n"
     expect answers("list\nget|pc1\n")
       == "1|1|web3\n2|2|T14\n3|1|HQ\n4|1|web2\n5|1|Lab 2\nend\nerror missing\n"
   })
@@ -38,8 +39,8 @@ test "an identifier is free only after the put that drops it" with scenarios {
 
 test "the driver goes on after a refusal, an empty line or a missing LF" with scenarios {
   with_driver(() => {
-    expect answers("put|a|x||y\nput|a|x\n\nfrob\ndel|a\nget|\nlist")
-      == "error malformed\nerror malformed\nerror malformed\nerror missing\nerror malformed\nend\n"
+    expect answers("put|a|x||y\nput|a|x\n\nfrob\ndel|a\nget|\ncompact\nlist")
+      == "error malformed\nerror malformed\nerror malformed\nerror missing\nerror malformed\nok\nend\n"
   })
 }
 

@@ -30,6 +30,10 @@ fn perform(edit store: Store, line: [u8], print: fn([u8])) {
       for symbol in store.list() { print(symbol_line(symbol)) }
       print("end\n")
     }
+    ["compact"] => {
+      store.compact()
+      print("ok\n")
+    }
     else => fail Refusal.malformed
   }
 }

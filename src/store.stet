@@ -115,6 +115,24 @@ pub fn Store.list(self) -> List<Symbol> {
   @inventory.list()
 }
 
+// Replaces the log with one record for each asset. Identifiers stay as they are.
+pub fn Store.compact(edit self) {
+  @check_open()
+
+  // The open log is about to be the wrong file, so a failure from here on closes the store.
+  @log = none
+  path = log_path(@folder)
+  draft: Path = "{@folder}/labels.tmp"
+  io.remove(draft, durable: false)
+  io.stage_with(
+    path,
+    at: draft,
+    add => @inventory.each_record(record => add(records.encode(record))),
+  )
+  io.rename(draft, path)  // This syncs the folder too.
+  @log = io.open_appender(path)
+}
+
 fn Store.append(edit self, record: Record) {
   var log = @log.take() else fail @closed()
   log.add(records.encode(record))

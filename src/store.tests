@@ -65,3 +65,38 @@ test "after a failed write, the store answers nothing until it's opened again" {
   reopened = Store.open("db")
   expect reopened.get("a") == labels("h", "h", "h")
 }
+
+test "compact leaves one record for each asset, in bytewise tag order" {
+  write_log(first_line)
+  Fs.write_file("db/labels.tmp", "junk\n".repeat(100))
+  var store = Store.open("db")
+  for tag in ["é", "ab", "gone", "B", "ab"] { _ = store.put(tag, labels(tag, "h", "h")) }
+  store.del("gone")
+  store.compact()
+  expect log_text().lines() == [
+    "3d3b06b4 put|B|4|B|7|h|7|h",
+    "404506fc put|a|7|h|7|h|7|h",
+    "4e9607b4 put|ab|2|ab|7|h|7|h",
+    "5e7d0905 put|é|1|é|7|h|7|h",
+  ]
+  expect io.list_names("db") == ["labels.log"]
+}
+
+test "a change after compact goes to the new log" {
+  write_log(first_line.repeat(3))
+  var store = Store.open("db")
+  store.compact()
+  store.del("a")
+  expect log_text() == "{first_line}062a0213 del|a\n"
+  store.compact()
+  expect log_text() == ""
+}
+
+test "a compact that fills the disk leaves the log as it was" {
+  write_log(first_line.repeat(3))
+  var store = Store.open("db")
+  Fs.free_bytes = 0
+  expect store.compact() fails io.Error { reason: :full, .. }
+  expect store.compact() fails io.Error { reason: :closed, .. }
+  expect log_text() == first_line.repeat(3) and io.list_names("db") == ["labels.log"]
+}
