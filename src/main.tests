@@ -1,5 +1,7 @@
 // These tests run the real main on a simulated machine.
+import random
 import server/scenarios { CommandResult, becomes_true, read_file, run_command, start_command }
+import ./model { Field, Model, Operation, Tag, Word }
 
 fn with_driver(files: [(Str, [u8])] = [], scene: fn()) {
   scenarios.run(main, autostart: false, files: files, scene)
@@ -108,4 +110,47 @@ test "each line is answered before the next one arrives" with scenarios {
     driver.close_input()
     expect driver.wait_for_exit(1s) == 0
   })
+}
+
+// Runs each batch of operations in a new process, and compares all the answers with the model's.
+// The model is never reopened or compacted, so this also tests P5. The log starts with gaps between
+// its identifiers.
+fn compare_with_model(runs: [List<Operation>]) {
+  var model = Model {
+    fields: [
+      Field { tag: :a, id: 2, word: :p },
+      Field { tag: :a, id: 999_999_999, word: :q },
+      Field { tag: :a, id: 5, word: :r },
+    ],
+  }
+
+  with_driver([("db/labels.log", "777908da put|a|2|p|999999999|q|5|r\n")], () => {
+    for run in runs + [[:list, :get(:a), :get(:b), :get(:c), :get(:d)]] {
+      expected = run.map(operation => model.answer(operation)).join("")
+      expect answers(run.map(operation => operation.line()).join("")) == expected
+    }
+  })
+}
+
+type Runs = List<List<Operation>> where it.size <= 4
+
+test "the driver agrees with a plain model" (runs: Runs) with scenarios { compare_with_model(runs) }
+
+// Generated lists are short, and it takes many changes to scatter the free identifiers.
+test "the driver agrees with the model through long runs" (seed: u32) with scenarios {
+  var rng = random.new(seed)
+  compare_with_model(List.filled_by(3, _ => List.filled_by(60, _ => random_operation(edit rng))))
+}
+
+fn random_operation(edit rng: random.Rng) -> Operation {
+  tag = Tag.all[rng.below(Tag.all.size)]
+  words = List.filled_by(3, _ => Word.all[rng.below(Word.all.size)])
+  match rng.below(20) {
+    0 => :compact
+    1 => :get(tag)
+    2 => :find(words[0])
+    3 | 4 => :list
+    5..=10 => :del(tag)
+    else => :put(tag, words[0], words[1], words[2])
+  }
 }

@@ -1,0 +1,67 @@
+// A slow and obvious inventory, written from SPEC.md. It keeps no counts and no free identifiers,
+// and uses none of the real code.
+
+// There are few of these, so that operations often meet.
+pub type Tag = a | b | c | d
+pub type Word = p | q | r | s | t | u | v | w
+
+pub type Operation = put(Tag, Word, Word, Word) | del(Tag) | get(Tag) | find(Word) | list | compact
+
+pub fn Operation.line(self) -> Text {
+  match self {
+    :put(tag, host, model, location) => "put|{tag.name}|{host.name}|{model.name}|{location.name}\n"
+    :del(tag) => "del|{tag.name}\n"
+    :get(tag) => "get|{tag.name}\n"
+    :find(word) => "find|{word.name}\n"
+    :list => "list\n"
+    :compact => "compact\n"
+  }
+}
+
+pub data Field { tag: Tag, id: Int, word: Word }
+
+// Every asset's three fields, in order.
+pub data Model { fields: List<Field> = [] }
+
+pub fn Model.answer(edit self, operation: Operation) -> Text {
+  match operation {
+    :put(tag, host, model, location) => @put(tag, [host, model, location])
+    :del(tag) => {
+      if not @fields.any(field => field.tag == tag) { return "error missing\n" }
+      @fields.retain(field => field.tag != tag)
+      "ok\n"
+    }
+    :get(tag) => {
+      words = @fields.filter(field => field.tag == tag).map(field => field.word.name)
+      if words.is_empty() { "error missing\n" } else { "{words.join("|")}\n" }
+    }
+    :find(word) => {
+      found = @fields.first_where(field => field.word == word) else return "error missing\n"
+      @symbol_line(found)
+    }
+    :list => {
+      var lines = @fields.sorted_by(field => field.id).map(field => @symbol_line(field))
+      lines.dedup()
+      "{lines.join("")}end\n"
+    }
+    :compact => "ok\n"
+  }
+}
+
+fn Model.put(edit self, tag: Tag, words: [Word]) -> Text {
+  var added = List<Field>()
+  for word in words {
+    seen = @fields + added
+    var id = 1
+    while seen.any(field => field.id == id) { id += 1 }
+    if seen.first_where(field => field.word == word) is some(known) { id = known.id }
+    added.push(Field { tag, id, word })
+  }
+
+  @fields = @fields.filter(field => field.tag != tag) + added
+  "ok {added[0].id} {added[1].id} {added[2].id}\n"
+}
+
+fn Model.symbol_line(self, of: Field) -> Text {
+  "{of.id}|{@fields.count(field => field.id == of.id)}|{of.word.name}\n"
+}
