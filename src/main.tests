@@ -1,6 +1,9 @@
 // These tests run the real main on a simulated machine.
 import random
-import server/scenarios { CommandResult, becomes_true, read_file, run_command, start_command }
+import server/scenarios {
+  CommandResult, DiskFault, becomes_true, check_concurrent, power_loss, read_file, run_command,
+  set_disk_fault, start_command,
+}
 import ./model { Field, Model, Operation, Tag, Word }
 
 fn with_driver(files: [(Str, [u8])] = [], scene: fn()) {
@@ -112,6 +115,16 @@ test "each line is answered before the next one arrives" with scenarios {
   })
 }
 
+const read_all: List<Operation> = [:list, :get(:a), :get(:b), :get(:c), :get(:d)]
+
+fn input_for(operations: [Operation]) -> Text {
+  operations.map(operation => operation.line()).join("")
+}
+
+fn Model.answer_all(edit self, operations: [Operation]) -> Text {
+  operations.map(operation => @answer(operation)).join("")
+}
+
 // Runs each batch of operations in a new process, and compares all the answers with the model's.
 // The model is never reopened or compacted, so this also tests P5. The log starts with gaps between
 // its identifiers.
@@ -125,10 +138,7 @@ fn compare_with_model(runs: [List<Operation>]) {
   }
 
   with_driver([("db/labels.log", "777908da put|a|2|p|999999999|q|5|r\n")], () => {
-    for run in runs + [[:list, :get(:a), :get(:b), :get(:c), :get(:d)]] {
-      expected = run.map(operation => model.answer(operation)).join("")
-      expect answers(run.map(operation => operation.line()).join("")) == expected
-    }
+    for run in runs + [read_all] { expect answers(input_for(run)) == model.answer_all(run) }
   })
 }
 
@@ -153,4 +163,77 @@ fn random_operation(edit rng: random.Rng) -> Operation {
     5..=10 => :del(tag)
     else => :put(tag, words[0], words[1], words[2])
   }
+}
+
+// What `read_all` should print after these operations.
+fn state_after(operations: [Operation]) -> Text {
+  var model = Model {}
+  _ = model.answer_all(operations)
+  model.answer_all(read_all)
+}
+
+// P4. The simulation kills the driver, cuts the power or fails the disk at each file operation.
+test "whatever fails, every answered change is kept, and the next wholly or not at all"
+    with scenarios {
+  operations: List<Operation> = each(
+    [:put(:a, :p, :p, :q), :put(:a, :r, :r, :q), :del(:a)],
+    [:put(:b, :p, :q, :r), :put(:a, :s, :q, :r), :compact, :put(:b, :t, :q, :q)],
+  )
+
+  with_driver(() => {
+    printed = simulate(() => run_command("db", input: input_for(operations))).stdout
+    answered = printed.count("\n")
+    var model = Model {}
+    expect printed == model.answer_all(operations[..answered])
+
+    recovered = answers(input_for(read_all))
+    expect recovered == state_after(operations[..answered])
+      or recovered == state_after(operations.first_items(answered + 1))
+
+    // What recovery has shown must last too, and the log must take new records.
+    power_loss()
+    expect answers(input_for(read_all)) == recovered
+    expect answers("put|e|x|y|z\n").starts_with("ok ")
+    power_loss()
+    expect answers("get|e\ndel|e\ncompact\n{input_for(read_all)}") == "x|y|z\nok\nok\n{recovered}"
+  })
+}
+
+test "whatever fails while a torn write is cut off, the earlier records are kept" with scenarios {
+  with_driver(
+    [
+      ("db/labels.log", "404506fc put|a|7|h|7|h|7|h\n1234abcd del|a-long-tag-that-was-torn"),
+      ("db/labels.tmp", "junk"),
+    ],
+    () => {
+      printed = simulate(() => run_command("db", input: "put|b|h|h|h\ncompact\n")).stdout
+      recovered = answers("list\n")
+      expect recovered == "7|6|h\nend\n" or (printed == "" and recovered == "7|3|h\nend\n")
+    },
+  )
+}
+
+test "a change that can't be written isn't answered, and stops the driver" with scenarios {
+  with_driver(() => {
+    driver = start_command("db")
+    driver.type_text("put|a|x|x|y\n")
+    expect becomes_true(1s, () => driver.stdout() == "ok 1 1 2\n")
+    set_disk_fault(each(DiskFault.full, DiskFault.error))
+    driver.type_text("put|b|z|z|z\nlist\n")
+    expect driver.wait_for_exit(1s) == 1
+    expect driver.stdout() == "ok 1 1 2\n" and driver.stderr().starts_with("storage: ")
+    set_disk_fault(:ok)
+    expect answers("list\n") == "1|2|x\n2|1|y\nend\n"
+  })
+}
+
+test "two drivers on one folder act as if one ran after the other" with scenarios {
+  with_driver(
+    () => check_concurrent(
+      "db",
+      "db",
+      first_input: "put|a|x|x|y\ncompact\nput|c|w|x|y\nlist\n",
+      second_input: "put|b|z|z|y\ncompact\nlist\n",
+    )
+  )
 }
