@@ -1,0 +1,72 @@
+#!/usr/bin/env python3
+# Runs the built driver, $PROGRAM, on a full table. An argument sets the size of each field.
+import os
+import subprocess
+import sys
+import time
+import zlib
+
+ASSETS = 1_000_000
+WIDTH = int(sys.argv[1]) if len(sys.argv) > 1 else 8
+LOG = "db/labels.log"
+
+
+def field(letter, number):
+    return (b"%s%07d" % (letter, number)).ljust(WIDTH, b".")
+
+
+def record(payload):
+    return b"%08x %s\n" % (zlib.adler32(payload), payload)
+
+
+def asset_record(n):
+    """Each asset has three labels of its own, so identifiers 1 to 3,000,000 are all live."""
+    pairs = [b"%d|%s" % (id, field(b"L", id)) for id in range(3 * n + 1, 3 * n + 4)]
+    return record(b"|".join([b"put", field(b"T", n)] + pairs))
+
+
+def run(name, lines, code=0):
+    start = time.monotonic()
+    done = subprocess.run([os.environ["PROGRAM"], "db"], input=b"\n".join(lines), capture_output=True)
+    print(f"{name}: {time.monotonic() - start:.1f} s")
+    assert done.returncode == code, (name, done.returncode, done.stderr)
+    return done
+
+
+def expect(name, cases):
+    printed = run(name, [line for line, _ in cases]).stdout
+    assert printed == b"".join(answer + b"\n" for _, answer in cases), (name, printed[:1000])
+
+
+# The log is in a scattered order, so that list and compact have to sort.
+records = [asset_record(n) for n in range(ASSETS)]
+os.mkdir("db")
+with open(LOG, "wb") as log:
+    log.writelines(records[n * 7919 % ASSETS] for n in range(ASSETS))
+
+symbols = b"".join(b"%d|1|%s\n" % (id, field(b"L", id)) for id in range(1, 3 * ASSETS + 1))
+expect("list and compact", [(b"list", symbols + b"end"), (b"compact", b"ok")])
+with open(LOG, "rb") as log:
+    assert log.read() == b"".join(records)
+
+expect("get each asset", [
+    (b"get|" + field(b"T", n), b"|".join(field(b"L", 3 * n + k) for k in (1, 2, 3)))
+    for n in range(ASSETS)
+])
+
+expect("the limit", [
+    (b"put|new|x|y|z", b"error full"),
+    (b"put|new|x|y|" + b"z" * 50_000_000, b"error long"),
+    (b"put" + b"|" * 50_000_000, b"error malformed"),
+    (b"find|x", b"error missing"),
+    (b"put|%s|x|y|z" % field(b"T", 500_000), b"ok 3000001 3000002 3000003"),
+    (b"del|" + field(b"T", 1), b"ok"),
+    (b"put|new|u|x|v", b"ok 4 3000001 5"),
+    (b"put|newer|x|y|z", b"error full"),
+    (b"put|new|a|b|c", b"ok 6 1500001 1500002"),
+])
+
+# The four changes above are records too, and one more asset breaks the limit.
+with open(LOG, "ab") as log:
+    log.write(asset_record(2 * ASSETS))
+assert run("one too many", [b"list"], code=3).stderr == b"damaged line %d\n" % (ASSETS + 5)
