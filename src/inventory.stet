@@ -208,6 +208,8 @@ fn field_refusal(given: [[u8]]) -> Refusal? {
 
 pub fn Inventory.get(self, tag: [u8]) -> Labels {
   from self
+  claim succeeds == (fields.is_valid(tag) and @assets.has(tag))
+  claim if succeeds { stand_for(@symbols, @assets[tag], result) }
 
   if field_refusal([tag]) is some(reason) { fail reason }
   @labels_of(@assets.get(tag) else fail Refusal.missing)
@@ -225,6 +227,12 @@ fn Inventory.labels_of(self, ids: Ids) -> Labels {
 
 pub fn Inventory.find(self, label: [u8]) -> Symbol {
   from self
+  claim succeeds == (fields.is_valid(label) and @symbols.by_label.has(label))
+  claim if succeeds {
+    result.label == label
+      and @symbols.pairs(result.id, label)
+      and result.count == references(@assets, result.id)
+  }
 
   if field_refusal([label]) is some(reason) { fail reason }
   @symbols.find(label) else fail Refusal.missing
