@@ -1,6 +1,6 @@
 // The library: an inventory that's kept in a data folder.
 import io
-import ./inventory { Answer, Ids, Inventory, Labels, Record }
+import ./inventory { Ids, Inventory, Labels, Record }
 import ./records
 import ./symbols { Symbol }
 

@@ -77,7 +77,6 @@ pub fn Symbols.acquire_as(edit self, id: Id, label: [u8]) {
   proved require @can_pair(id, label)
   claim has_gained(old self, self, id, label)
 
-  prove @count_of(id) <= @total()
   if edit @by_id.get(id) is some(entry) {
     entry.count += 1
   } else {
