@@ -199,6 +199,16 @@ test "whatever fails, every answered change is kept, and the next wholly or not 
   })
 }
 
+test "a record whose sync failed is cut off, even if the first try at that fails" with scenarios {
+  faults = "error(Disk.sync_yielding, 4, failed(other)), error(Disk.size, 1, failed(other))"
+    + ", late_power_loss(after_failed_sync, 1)"
+  with_driver(() => {
+    result = simulate(replay: faults, () => run_command("db", input: "put|a|x|x|y\n"))
+    expect result.exit_code == 1 and result.stdout == ""
+    expect answers("list\n") == "end\n"
+  })
+}
+
 test "whatever fails while a torn write is cut off, the earlier records are kept" with scenarios {
   with_driver(
     [

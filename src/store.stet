@@ -136,7 +136,13 @@ pub fn Store.compact(edit self) {
 fn Store.append(edit self, record: Record) {
   var log = @log.take() else fail @closed()
   log.add(records.encode(record))
-  log.sync()
+  log.sync() catch cause {
+    // The record would read back in the next run without being on the disk. A failed sync tries to
+    // cut it off, but doesn't say if that failed too.
+    log.cut_to(log.synced_size)
+    fail cause
+  }
+
   @log = log
 }
 
