@@ -199,7 +199,7 @@ fn release(edit symbols: Symbols, ids: Ids) {
 // A malformed field is reported first, even if an earlier one is too long.
 fn field_refusal(given: [[u8]]) -> Refusal? {
   claim (result is none) == every field in given { fields.is_valid(field) }
-  claim result is none or result == :malformed or result == :long
+  claim result == first_fault(given)
 
   if given.any(field => fields.is_malformed(field)) { return :malformed }
   if given.any(field => fields.is_long(field)) { return :long }
@@ -210,6 +210,7 @@ pub fn Inventory.get(self, tag: [u8]) -> Labels {
   from self
   claim succeeds == (fields.is_valid(tag) and @assets.has(tag))
   claim if succeeds { stand_for(@symbols, @assets[tag], result) }
+  claim if fails reason { reason == (first_fault([tag]) else :missing) }
 
   if field_refusal([tag]) is some(reason) { fail reason }
   @labels_of(@assets.get(tag) else fail Refusal.missing)
@@ -233,6 +234,8 @@ pub fn Inventory.find(self, label: [u8]) -> Symbol {
       and @symbols.pairs(result.id, label)
       and result.count == references(@assets, result.id)
   }
+
+  claim if fails reason { reason == (first_fault([label]) else :missing) }
 
   if field_refusal([label]) is some(reason) { fail reason }
   @symbols.find(label) else fail Refusal.missing

@@ -20,7 +20,7 @@ spec fn is_right_put(
         and has_stored(before, after, tag, labels, ids)
         and can_follow(before, :put(tag, labels, ids))  // Recovery won't call its record damaged.
     } else {
-      answer is :refused(_)
+      answer == :refused(first_fault([tag, labels.host, labels.model, labels.location]) else :full)
     }
 }
 
@@ -28,8 +28,15 @@ spec fn is_right_del(before: Inventory, after: Inventory, tag: [u8], answer: Ans
   if fields.is_valid(tag) and before.assets.has(tag) {
     answer is :deleted and has_deleted(before, after, tag)
   } else {
-    answer is :refused(_)
+    answer == :refused(first_fault([tag]) else :missing)
   }
+}
+
+// The first two refusals of SPEC.md, in its order. Both come before `missing` and `full`.
+spec fn first_fault(given: [[u8]]) -> Refusal? {
+  if any field in given { not fields.is_well_formed(field) } { return :malformed }
+  if any field in given { field.size > 255 } { return :long }
+  none
 }
 
 // R6, apart from a line's checksum and form.
