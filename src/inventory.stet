@@ -242,7 +242,11 @@ pub fn Inventory.find(self, label: [u8]) -> Symbol {
 }
 
 // Returns every symbol, by ascending identifier.
-pub fn Inventory.list(self) -> List<Symbol> { @symbols.list() }
+pub fn Inventory.list(self) -> List<Symbol> {
+  claim is_right_list(self, result)
+
+  @symbols.list()
+}
 
 // Passes `handle` one put for each asset, in bytewise tag order. Replaying those gives this state.
 pub fn Inventory.each_record<E>(self, handle: fn(Record) fails E) {

@@ -39,6 +39,19 @@ spec fn first_fault(given: [[u8]]) -> Refusal? {
   none
 }
 
+// Each identifier that an asset names is there once, in ascending order, with its label and its
+// true count. No other is.
+spec fn is_right_list(inventory: Inventory, listed: [Symbol]) -> Bool {
+  (every at in 1..listed.size { listed[at - 1].id < listed[at].id })
+    and (every symbol in listed {
+      inventory.symbols.pairs(symbol.id, symbol.label)
+        and symbol.count == references(inventory.assets, symbol.id)
+    })
+    and every id: Id {
+      (any symbol in listed { symbol.id == id }) == (references(inventory.assets, id) > 0)
+    }
+}
+
 // R6, apart from a line's checksum and form.
 spec fn can_follow(before: Inventory, record: Record) -> Bool {
   match record {

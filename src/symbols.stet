@@ -157,6 +157,16 @@ pub fn Symbols.find(self, label: [u8]) -> Symbol? {
 
 // Returns every symbol, by ascending identifier.
 pub fn Symbols.list(self) -> List<Symbol> {
+  claim every symbol in result {
+    @pairs(symbol.id, symbol.label) and symbol.count == @count_of(symbol.id)
+  }
+
+  claim every id, _ in @by_id {
+    any symbol in result { symbol.id == id }
+  }
+
+  claim every at in 1..result.size { result[at - 1].id < result[at].id }
+
   var all = List<Symbol>()
   for id, entry in @by_id {
     all.push(Symbol { id, count: entry.count, label: entry.label })
