@@ -88,6 +88,13 @@ spec fn has_deleted(before: Inventory, after: Inventory, tag: [u8]) -> Bool {
   not after.assets.has(tag) and keeps_others(before, after, tag)
 }
 
+pub spec fn Record.is_valid(self) -> Bool {
+  match self {
+    :put(tag, labels, _) => fields.is_valid(tag) and labels.are_valid()
+    :del(tag) => fields.is_valid(tag)
+  }
+}
+
 spec fn Labels.are_valid(self) -> Bool {
   fields.is_valid(@host) and fields.is_valid(@model) and fields.is_valid(@location)
 }

@@ -1,4 +1,6 @@
 // The lines of labels.log.
+part format, proofs/lines
+
 import ./fields
 import ./inventory { Ids, Labels, Record }
 import ./symbols { Id }
@@ -8,6 +10,13 @@ pub const max_line_bytes = "00000000 put|".size + 3 * "|999999999|".size + 4 * f
 
 // Returns the record's line, with its LF.
 pub fn encode(record: Record) -> List<u8> {
+  claim result == line_of(record) + "\n"
+  claim if record.is_valid() {
+    result.size <= max_line_bytes and not line_of(record).has('\n')
+  } by {
+    fits_a_line(record)
+  }
+
   payload = match record {
     :put(tag, labels, ids) => concat([
       "put|",
@@ -22,15 +31,25 @@ pub fn encode(record: Record) -> List<u8> {
     :del(tag) => concat(["del|", tag])
   }
 
+  prove payload == payload_of(record) by { unfold parts_of(record).join("|") 8 }
   concat([checksum(payload), " ", payload, "\n"])
 }
 
 // Reads a line without its LF. Returns none if its checksum or its form is wrong. What its fields
 // hold is left for `Inventory.replay` to judge.
 pub fn decode(line: [u8]) -> Record? {
+  claim if result is some(record) { line == line_of(record) }
+  claim every record: Record {
+    if record.is_valid() and line == line_of(record) { result == record }
+  } by {
+    splits_into_fields(record)
+  }
+
   (stated, some(payload)) = line.cut(' ') else return none
   if stated != checksum(payload).bytes { return none }
 
+  proof cut_is(line, ' ')
+  proof parts_rejoin(payload, payload.parts('|'), "|")
   match payload.split('|').list() {
     ["put", tag, host_id, host, model_id, model, location_id, location] => {
       ids = Ids {
@@ -39,6 +58,7 @@ pub fn decode(line: [u8]) -> Record? {
         location: try parse_id(location_id),
       }
 
+      prove parts_of(:put(tag, Labels { host, model, location }, ids)) == payload.parts('|')
       :put(tag, Labels { host, model, location }, ids)
     }
     ["del", tag] => :del(tag)
@@ -46,15 +66,35 @@ pub fn decode(line: [u8]) -> Record? {
   }
 }
 
+// The harm to rule out: a record is written that recovery can't read, or reads as another.
+pub proof fn reads_back(record: Record) {
+  require record.is_valid()
+
+  spec written = encode(record)
+  claim written.size <= max_line_bytes and written.find('\n') == written.size - 1
+  claim decode(written[..written.size - 1]) == record
+}
+
 fn parse_id(digits: [u8]) -> Id? {
+  claim if result is some(id) { digits == decimal(id) } by { one_decimal(digits) }
+  claim every id: Id {
+    if digits == decimal(id) { result == id }
+  } by {
+    number_reads_back(id, 0)
+  }
+
   if digits.starts_with("0") { return none }
   Id.of(try digits.parse_digits(10))
 }
 
 // Adler-32, as eight lowercase hex digits.
 fn checksum(payload: [u8]) -> Text {
+  claim result.bytes == checksum_of(payload)
+
   var a = 1, b = 0
-  for byte in payload {
+  for done, byte in payload {
+    invariant (a, b) == adler_sums(payload[..done])
+
     a += byte
     if a >= modulus { a -= modulus }
     b += a
