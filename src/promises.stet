@@ -2,7 +2,7 @@
 // the code that it judges.
 part of inventory
 
-spec fn is_right_put(
+pub spec fn is_right_put(
   before: Inventory,
   after: Inventory,
   tag: [u8],
@@ -24,7 +24,7 @@ spec fn is_right_put(
     }
 }
 
-spec fn is_right_del(before: Inventory, after: Inventory, tag: [u8], answer: Answer) -> Bool {
+pub spec fn is_right_del(before: Inventory, after: Inventory, tag: [u8], answer: Answer) -> Bool {
   if fields.is_valid(tag) and before.assets.has(tag) {
     answer is :deleted and has_deleted(before, after, tag)
   } else {

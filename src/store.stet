@@ -1,6 +1,6 @@
 // The library: an inventory that's kept in a data folder.
 import io
-import ./inventory { Ids, Inventory, Labels, Record }
+import ./inventory { Ids, Inventory, Labels, Record, Refusal, is_right_del, is_right_put }
 import ./records
 import ./symbols { Symbol }
 
@@ -70,6 +70,19 @@ pub fn Store.put(edit self, tag: [u8], labels: Labels) -> Ids {
   }
 
   claim before io.Appender.sync(_) { io.Appender.add returned _ }
+  claim never uses files except [Store.append]
+  claim if succeeds {
+    is_right_put(old @inventory, @inventory, tag, labels, :stored(result))
+      and has_saved(old self, self, :put(tag, labels, result))
+  }
+
+  claim if fails Refusal(reason) {
+    is_right_put(old @inventory, @inventory, tag, labels, :refused(reason))
+      and identical(self, old self)
+      and Store.append never called
+  }
+
+  claim if fails io.Error { @log is none and (old @log is none or Store.append failed _) }
 
   @check_open()
   match @inventory.step(:put(tag, labels)) {
@@ -89,14 +102,39 @@ pub fn Store.del(edit self, tag: [u8]) {
   }
 
   claim before io.Appender.sync(_) { io.Appender.add returned _ }
+  claim never uses files except [Store.append]
+  claim if succeeds {
+    is_right_del(old @inventory, @inventory, tag, :deleted) and has_saved(old self, self, :del(tag))
+  }
+
+  claim if fails Refusal(reason) {
+    is_right_del(old @inventory, @inventory, tag, :refused(reason))
+      and identical(self, old self)
+      and Store.append never called
+  }
+
+  claim if fails io.Error { @log is none and (old @log is none or Store.append failed _) }
 
   @check_open()
   if @inventory.step(:del(tag)) is :refused(reason) { fail reason }
   @append(:del(tag))
 }
 
+// R3: the log has gained this record's line and nothing else, and all of it is synced.
+spec fn has_saved(before: Store, after: Store, record: Record) -> Bool {
+  line = records.line_of(record) + "\n"
+  before.log is some(earlier)
+    and after.log is some(log)
+    and log.added == earlier.added + line
+    and log.size == earlier.size + line.size
+    and log.synced_size == log.size
+}
+
 pub fn Store.get(self, tag: [u8]) -> Labels {
   from self
+  claim (fails io.Error) == (@log is none)
+  claim if succeeds { @inventory.get(tag) returns result }
+  claim if fails Refusal(reason) { @inventory.get(tag) fails reason }
 
   @check_open()
   @inventory.get(tag)
@@ -104,6 +142,9 @@ pub fn Store.get(self, tag: [u8]) -> Labels {
 
 pub fn Store.find(self, label: [u8]) -> Symbol {
   from self
+  claim (fails io.Error) == (@log is none)
+  claim if succeeds { @inventory.find(label) returns result }
+  claim if fails Refusal(reason) { @inventory.find(label) fails reason }
 
   @check_open()
   @inventory.find(label)
@@ -111,6 +152,8 @@ pub fn Store.find(self, label: [u8]) -> Symbol {
 
 // Returns every symbol, by ascending identifier.
 pub fn Store.list(self) -> List<Symbol> {
+  claim if @log is none { fails } else { succeeds and result == @inventory.list() }
+
   @check_open()
   @inventory.list()
 }
@@ -134,6 +177,18 @@ pub fn Store.compact(edit self) {
 }
 
 fn Store.append(edit self, record: Record) {
+  claim never uses files except [io.Appender.add, io.Appender.sync, io.Appender.cut_to]
+  claim before io.Appender.add(_, bytes) { bytes == records.line_of(record) + "\n" }
+
+  // Only what a failed sync was to save is ever cut off.
+  claim before io.Appender.cut_to(log, size) {
+    io.Appender.sync failed _ and size == log.synced_size
+  }
+
+  claim if fails {
+    old @log is none or io.Appender.add failed _ or io.Appender.sync failed _
+  }
+
   var log = @log.take() else fail @closed()
   log.add(records.encode(record))
   log.sync() catch cause {
