@@ -1,5 +1,5 @@
 // The assets and their symbols, in memory, and the step function that changes them.
-part promises
+part promises, reopening, proofs/tables
 
 import ./fields
 import ./symbols { Id, Symbol, Symbols, keeps_labels }

@@ -1,0 +1,84 @@
+// Lemmas about two inventories that hold the same assets.
+part of inventory
+
+spec fn have_same_labels(a: Symbols, b: Symbols, ids: Ids) -> Bool {
+  a.by_id.get(ids.host)?.label == b.by_id.get(ids.host)?.label
+    and a.by_id.get(ids.model)?.label == b.by_id.get(ids.model)?.label
+    and a.by_id.get(ids.location)?.label == b.by_id.get(ids.location)?.label
+}
+
+proof fn live_ids_are_named(inventory: Inventory, id: Id) {
+  require inventory.symbols.is_live(id)
+  claim any _, ids in inventory.assets { ids.count_of(id) > 0 }
+
+  prove references(inventory.assets, id) > 0
+}
+
+// The symbols follow from the assets, so the log needn't hold them.
+proof fn assets_decide_symbols(a: Inventory, b: Inventory) {
+  require a.assets == b.assets
+  require every _, ids in a.assets { have_same_labels(a.symbols, b.symbols, ids) }
+  claim is_same_table(a, b)
+
+  prove every id: Id { a.symbols.count_of(id) == b.symbols.count_of(id) } by {
+    permutation_of_equal_maps(a.assets, b.assets)
+    prove references(a.assets, id) == references(b.assets, id)
+  }
+
+  prove every id: Id { a.symbols.by_id.get(id) == b.symbols.by_id.get(id) } by {
+    prove a.symbols.count_of(id) == b.symbols.count_of(id)
+    if a.symbols.is_live(id) { live_ids_are_named(a, id) }
+  }
+
+  ids_decide_labels(a.symbols, b.symbols)
+}
+
+proof fn ids_decide_labels(a: Symbols, b: Symbols) {
+  require a.by_id == b.by_id
+  claim a.by_label == b.by_label
+
+  prove every label, id in a.by_label { b.by_label.get(label) == id } by {
+    prove b.pairs(id, label)
+  }
+
+  prove every label, id in b.by_label { a.by_label.get(label) == id } by {
+    prove a.pairs(id, label)
+  }
+}
+
+proof fn accept_alike(a: Inventory, b: Inventory, record: Record) {
+  require is_same_table(a, b), can_follow(a, record)
+  claim can_follow(b, record)
+}
+
+spec fn has_applied(before: Inventory, after: Inventory, record: Record) -> Bool {
+  match record {
+    :put(tag, labels, ids) => has_stored(before, after, tag, labels, ids)
+    :del(tag) => has_deleted(before, after, tag)
+  }
+}
+
+proof fn stay_the_same(
+  a: Inventory,
+  b: Inventory,
+  next_a: Inventory,
+  next_b: Inventory,
+  record: Record,
+) {
+  require is_same_table(a, b), has_applied(a, next_a, record), has_applied(b, next_b, record)
+  claim is_same_table(next_a, next_b)
+
+  prove next_a.assets == next_b.assets
+  prove every tag, ids in next_a.assets {
+    have_same_labels(next_a.symbols, next_b.symbols, ids)
+  } by {
+    prove next_b.assets.get(tag) == ids
+    prove are_live(next_a.symbols, ids) and are_live(next_b.symbols, ids)
+    if not (record is :put(changed, _, _) and changed == tag) {
+      prove a.assets.get(tag) == ids and b.assets.get(tag) == ids
+      prove are_live(a.symbols, ids) and are_live(b.symbols, ids)
+    }
+  }
+
+  assets_decide_symbols(next_a, next_b)
+}

@@ -1,0 +1,63 @@
+// Why reopening and compacting never change later answers (P5). The driver calls none of this. Each
+// function makes the real calls, so that a claim can compare them.
+part of inventory
+
+// True if both have the same assets and symbols. They may differ in the order of their maps, and in
+// how they remember free identifiers.
+pub spec fn is_same_table(a: Inventory, b: Inventory) -> Bool {
+  a.assets == b.assets
+    and a.symbols.by_id == b.symbols.by_id
+    and a.symbols.by_label == b.symbols.by_label
+}
+
+// Nothing that's read can tell two such tables apart.
+pub proof fn reads_alike(a: Inventory, b: Inventory, field: [u8]) {
+  require is_same_table(a, b)
+  claim if a.get(field) returns labels { b.get(field) returns labels }
+  claim if a.get(field) fails reason { b.get(field) fails reason }
+  claim if a.find(field) returns symbol { b.find(field) returns symbol }
+  claim if a.find(field) fails reason { b.find(field) fails reason }
+  claim a.list() == b.list() by {
+    same_members_sorted(a.list(), b.list(), (x, y) => x.id < y.id)
+  }
+}
+
+// Nor can any change, and they're still the same after it.
+pub fn steps_alike(edit a: Inventory, edit b: Inventory, change: Change) -> Bool {
+  proved require is_same_table(a, b)
+  claim result and is_same_table(a, b)
+
+  answer = a.step(change)
+  is_alike = b.step(change) == answer
+  prove is_alike
+  proof {
+    if change is :put(tag, labels) and answer is :stored(ids) {
+      stay_the_same(old a, old b, a, b, :put(tag, labels, ids))
+    }
+
+    if change is :del(tag) and answer is :deleted { stay_the_same(old a, old b, a, b, :del(tag)) }
+  }
+
+  is_alike
+}
+
+// Replaying the record that the store appends for a change has the same effect as the change.
+pub fn replay_repeats_step(
+  edit live: Inventory,
+  edit recovered: Inventory,
+  change: Change,
+) -> Bool {
+  proved require is_same_table(live, recovered)
+  claim result and is_same_table(live, recovered)
+
+  record: Record = match (change, live.step(change)) {
+    (:put(tag, labels), :stored(ids)) => :put(tag, labels, ids)
+    (:del(tag), :deleted) => :del(tag)
+    else => return true  // It was refused, so there's no record.
+  }
+
+  proof accept_alike(old live, recovered, record)
+  is_accepted = recovered.replay(record)
+  proof stay_the_same(old live, old recovered, live, recovered, record)
+  is_accepted
+}
