@@ -23,7 +23,8 @@ pub type Inventory { assets: Map<List<u8>, Ids>, symbols: Symbols }
   // ...and every identifier that's named has a symbol.
   claim every _, ids in @assets { are_live(@symbols, ids) }
   claim @assets.size <= 1_000_000
-  claim @symbols.total() == 3 * @assets.size  // So the identifiers can't run out.
+  claim every tag, _ in @assets { fields.is_valid(tag) }  // So compact's records are valid.
+  claim @symbols.total() == 3 * @assets.size              // So the identifiers can't run out.
 
 spec fn references(assets: Map<List<u8>, Ids>, id: Id) -> Int {
   assets.values().sum(ids => ids.count_of(id))
@@ -96,6 +97,7 @@ pub fn Inventory.replay(edit self, record: Record) -> Bool {
   }
 
   claim if result and record is :del(tag) { has_deleted(old self, self, tag) }
+  claim @assets.size <= old @assets.size + 1
 
   match record {
     :put(tag, labels, ids) => @replay_put(tag, labels, ids)
@@ -139,7 +141,7 @@ fn can_pair(symbols: Symbols, labels: Labels, ids: Ids) -> Bool {
 }
 
 fn acquire(edit symbols: Symbols, labels: Labels) -> Ids {
-  proved require symbols.total() <= 3 * max_assets
+  proved require symbols.total() <= 3 * max_assets and labels.are_valid()
   claim are_assigned(old symbols, labels, result)
   claim are_one_to_one(old symbols, labels, result)
   claim has_gained_all(old symbols, symbols, result, labels)
@@ -151,7 +153,7 @@ fn acquire(edit symbols: Symbols, labels: Labels) -> Ids {
 }
 
 fn acquire_as(edit symbols: Symbols, labels: Labels, ids: Ids) {
-  proved require can_pair(symbols, labels, ids)
+  proved require can_pair(symbols, labels, ids) and labels.are_valid()
   claim has_gained_all(old symbols, symbols, ids, labels)
 
   symbols.acquire_as(ids.host, labels.host)
@@ -248,10 +250,29 @@ pub fn Inventory.list(self) -> List<Symbol> {
   @symbols.list()
 }
 
-// Passes `handle` one put for each asset, in bytewise tag order. Replaying those gives this state.
+// Passes `handle` one put for each asset, in bytewise tag order. Replaying those gives this state,
+// as `rebuild` claims.
 pub fn Inventory.each_record<E>(self, handle: fn(Record) fails E) {
+  for (tag, ids) in @assets_by_tag() { handle(:put(tag, @labels_of(ids), ids)) }
+}
+
+fn Inventory.assets_by_tag(self) -> List<([u8], Ids)> {
+  claim result.size == @assets.size
+  claim every asset in result { @assets.get(asset.0) == asset.1 }
+  claim every tag, _ in @assets {
+    any asset in result { asset.0 == tag }
+  }
+
+  claim every at in 1..result.size { result[at - 1].0 < result[at].0 }
+
   var assets = List<([u8], Ids)>()
   for tag, ids in @assets { assets.push((tag[..], ids)) }
+  prove every i in 0..assets.size {
+    every j in 0..i { assets[i].0 != assets[j].0 }
+  }
+
   assets.sort_by(asset => asset.0)
-  for (tag, ids) in assets { handle(:put(tag, @labels_of(ids), ids)) }
+  prove every at in 1..assets.size { assets[at - 1].0 != assets[at].0 }
+  prove every at in 1..assets.size { not (assets[at].0 < assets[at - 1].0) }
+  assets
 }

@@ -52,6 +52,13 @@ spec fn is_right_list(inventory: Inventory, listed: [Symbol]) -> Bool {
     }
 }
 
+// True if the record is a put that gives one of the assets just what it has now.
+pub spec fn has_record(inventory: Inventory, record: Record) -> Bool {
+  record is :put(tag, labels, ids)
+    and inventory.assets.get(tag) == ids
+    and stand_for(inventory.symbols, ids, labels)
+}
+
 // R6, apart from a line's checksum and form.
 spec fn can_follow(before: Inventory, record: Record) -> Bool {
   match record {

@@ -61,3 +61,27 @@ pub fn replay_repeats_step(
   proof stay_the_same(old live, old recovered, live, recovered, record)
   is_accepted
 }
+
+// Replays the records that compact writes, in an empty inventory. None is rejected.
+pub fn rebuild(inventory: Inventory) -> Inventory? {
+  claim result is some(rebuilt) and is_same_table(inventory, rebuilt)
+
+  var rebuilt = Inventory.new(), is_accepted = true
+  spec assets = inventory.assets_by_tag()
+  spec var done = 0
+  inventory.each_record(record => {
+    invariant is_accepted and rebuilt.assets.size <= done and is_part_of(rebuilt, inventory)
+    invariant 0 <= done <= assets.size and every at in 0..done { rebuilt.assets.has(assets[at].0) }
+
+    prove done < assets.size and record is :put(tag, _, _) and tag == assets[done].0
+    proof part_accepts(rebuilt, inventory, record)
+    spec before = rebuilt
+    if not rebuilt.replay(record) { is_accepted = false }
+    proof part_grows(before, rebuilt, inventory, record)
+    spec done += 1
+  })
+
+  prove inventory.assets == rebuilt.assets
+  proof assets_decide_symbols(inventory, rebuilt)
+  if is_accepted { rebuilt } else { none }
+}

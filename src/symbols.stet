@@ -1,4 +1,5 @@
 // Labels, their identifiers and how often each is named. It knows nothing of assets.
+import ./fields
 
 pub type Id = Int where 1 <= it <= 999_999_999
 
@@ -15,7 +16,7 @@ pub type Symbols {
   frontier: Id = 1,
   freed: Heap<Id> = Heap(),  // It may also hold identifiers that have been taken again.
 }
-  claim every _, entry in @by_id { entry.count > 0 }
+  claim every _, entry in @by_id { entry.count > 0 and fields.is_valid(entry.label) }
   claim every id, entry in @by_id { @by_label.get(entry.label) == id }
   claim every label, id in @by_label { @by_id.get(id) is some(entry) and entry.label == label }
   claim every id in 1..@frontier { @by_id.has(id) or @freed.items().has(id) }
@@ -58,7 +59,7 @@ pub fn Symbols.can_pair(self, id: Id, label: [u8]) -> Bool {
 // Counts one more use of the label, and returns its identifier. A new label gets the least free
 // one.
 pub fn Symbols.acquire(edit self, label: [u8]) -> Id {
-  proved require @total() < 999_999_999
+  proved require @total() < 999_999_999 and fields.is_valid(label)
   claim if (old @by_label).get(label) is some(known) {
     result == known
   } else {
@@ -74,7 +75,7 @@ pub fn Symbols.acquire(edit self, label: [u8]) -> Id {
 
 // Counts one more use of the label, under an identifier that the caller has chosen.
 pub fn Symbols.acquire_as(edit self, id: Id, label: [u8]) {
-  proved require @can_pair(id, label)
+  proved require @can_pair(id, label) and fields.is_valid(label)
   claim has_gained(old self, self, id, label)
 
   if edit @by_id.get(id) is some(entry) {

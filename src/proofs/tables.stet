@@ -82,3 +82,32 @@ proof fn stay_the_same(
 
   assets_decide_symbols(next_a, next_b)
 }
+
+spec fn is_part_of(part: Inventory, whole: Inventory) -> Bool {
+  every tag, ids in part.assets {
+    whole.assets.get(tag) == ids and have_same_labels(whole.symbols, part.symbols, ids)
+  }
+}
+
+proof fn part_accepts(part: Inventory, whole: Inventory, record: Record) {
+  require is_part_of(part, whole), has_record(whole, record), part.assets.size < whole.assets.size
+  claim can_follow(part, record)
+
+  prove every id, entry in part.symbols.by_id { whole.symbols.pairs(id, entry.label) } by {
+    live_ids_are_named(part, id)
+  }
+}
+
+proof fn part_grows(part: Inventory, grown: Inventory, whole: Inventory, record: Record) {
+  require is_part_of(part, whole), has_record(whole, record), has_applied(part, grown, record)
+  claim is_part_of(grown, whole)
+
+  prove every tag, ids in grown.assets {
+    whole.assets.get(tag) == ids and have_same_labels(whole.symbols, grown.symbols, ids)
+  } by {
+    prove are_live(grown.symbols, ids)
+    if not (record is :put(changed, _, _) and changed == tag) {
+      prove part.assets.get(tag) == ids and are_live(part.symbols, ids)
+    }
+  }
+}
