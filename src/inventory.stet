@@ -256,7 +256,8 @@ pub fn Inventory.each_record<E>(self, handle: fn(Record) fails E) {
   for (tag, ids) in @assets_by_tag() { handle(:put(tag, @labels_of(ids), ids)) }
 }
 
-fn Inventory.assets_by_tag(self) -> List<([u8], Ids)> {
+// Returns every asset once, in bytewise tag order.
+pub fn Inventory.assets_by_tag(self) -> List<([u8], Ids)> {
   claim result.size == @assets.size
   claim every asset in result { @assets.get(asset.0) == asset.1 }
   claim every tag, _ in @assets {

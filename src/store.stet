@@ -1,6 +1,8 @@
 // The library: an inventory that's kept in a data folder.
 import io
-import ./inventory { Ids, Inventory, Labels, Record, Refusal, is_right_del, is_right_put }
+import ./inventory {
+  Ids, Inventory, Labels, Record, Refusal, has_record, is_right_del, is_right_put,
+}
 import ./records
 import ./symbols { Symbol }
 
@@ -41,6 +43,7 @@ pub fn Store.open(folder: Path) -> Store {
 }
 
 fn log_path(folder: Path) -> Path { "{folder}/labels.log" }
+fn draft_path(folder: Path) -> Path { "{folder}/labels.tmp" }
 
 // Returns the offset at which the last complete line ends.
 fn replay_log(file: io.File, edit inventory: Inventory) -> Int {
@@ -160,12 +163,42 @@ pub fn Store.list(self) -> List<Symbol> {
 
 // Replaces the log with one record for each asset. Identifiers stay as they are.
 pub fn Store.compact(edit self) {
+  spec assets = (old @inventory).assets_by_tag()
+  claim identical(@inventory, old @inventory)
+
+  // Each record that's written is the next asset's, as it is now.
+  claim before records.encode(record) {
+    has_record(old @inventory, record)
+      and record.is_valid()
+      and record is :put(tag, _, _)
+      and assets.get(records.encode.calls.size)?.0 == tag
+  }
+
+  // The harm to rule out: the only copy of the data is touched before a whole new one is synced.
+  claim never uses files except [io.remove, io.stage_with, io.rename, io.open_appender]
+  claim before io.remove(path, _) { path == draft_path(old @folder) }
+  claim before io.stage_with(_, at, is_synced) {
+    at == draft_path(old @folder) and is_synced and not io.stage_with called
+  }
+
+  claim before io.rename(from, to, is_synced) {
+    from == draft_path(old @folder)
+      and to == log_path(old @folder)
+      and is_synced
+      and io.stage_with returned _
+      and records.encode.calls.size == assets.size
+  }
+
+  // Later changes go to the new log, or else the store is closed.
+  claim before io.open_appender(path) { path == log_path(old @folder) and io.rename returned _ }
+  claim if succeeds { io.open_appender returned _ and @log is not none } else { @log is none }
+
   @check_open()
 
   // The open log is about to be the wrong file, so a failure from here on closes the store.
   @log = none
   path = log_path(@folder)
-  draft: Path = "{@folder}/labels.tmp"
+  draft = draft_path(@folder)
   io.remove(draft, durable: false)
   io.stage_with(
     path,
