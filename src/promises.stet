@@ -60,7 +60,7 @@ pub spec fn has_record(inventory: Inventory, record: Record) -> Bool {
 }
 
 // R6, apart from a line's checksum and form.
-spec fn can_follow(before: Inventory, record: Record) -> Bool {
+pub spec fn can_follow(before: Inventory, record: Record) -> Bool {
   match record {
     :put(tag, labels, ids) => fields.is_valid(tag)
       and labels.are_valid()

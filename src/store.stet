@@ -1,7 +1,10 @@
 // The library: an inventory that's kept in a data folder.
+part proofs/recovery
+
 import io
+import system
 import ./inventory {
-  Ids, Inventory, Labels, Record, Refusal, has_record, is_right_del, is_right_put,
+  Ids, Inventory, Labels, Record, Refusal, can_follow, has_record, is_right_del, is_right_put,
 }
 import ./records
 import ./symbols { Symbol }
@@ -25,7 +28,24 @@ pub unique type Store {
 
 // Creates the folder if it's absent, waits until no other store has it open, and recovers.
 pub fn Store.open(folder: Path) -> Store {
+  claim never uses files except [
+    files.read,
+    io.make_folders,
+    io.lock,
+    io.open_appender,
+    io.Appender.cut_to,
+    io.Appender.sync,
+  ]
   claim if fails Damaged(_) { io.Appender.cut_to never called }
+  claim before io.Appender.cut_to(_, size) { last replay_log returned end and size == end }
+  claim if succeeds {
+    result.log is some(log)
+      and log.synced_size == log.size
+      and io.Appender.sync returned _
+      and any replay_log(_, replayed) returned end {
+        log.size <= end and identical(result.inventory, replayed)
+      }
+  }
 
   io.make_folders(folder)
 
@@ -47,10 +67,55 @@ fn draft_path(folder: Path) -> Path { "{folder}/labels.tmp" }
 
 // Returns the offset at which the last complete line ends.
 fn replay_log(file: io.File, edit inventory: Inventory) -> Int {
+  claim never uses files except [files.read]
+
+  // R4: the complete lines are replayed in order, each as the record that it spells.
+  claim before Inventory.replay(_, record) {
+    every contents: List<u8> {
+      if io.holds(file.name, contents) {
+        is_line(contents, Inventory.replay.calls.size + 1, records.line_of(record))
+      }
+    }
+  }
+
+  // R5: all of them are accepted, and only what follows the last LF is left over.
+  claim every contents: List<u8> {
+    if succeeds and io.holds(file.name, contents) {
+      lines = contents.parts('\n')
+      Inventory.replay.calls.size == lines.size - 1
+        and result == contents.size - lines[lines.size - 1].size
+    }
+  }
+
+  claim if succeeds { Inventory.replay never returned false }
+
+  // R6: a line is only called damaged if it's complete, and spells no record that could follow.
+  claim every contents: List<u8> {
+    if fails Damaged(damage) and io.holds(file.name, contents) {
+      is_damaged(contents, damage.line_number, inventory)
+    }
+  }
+
   var reader = file.reader(), line_number = 1
   loop {
+    invariant reader.name == file.name and reader.end == system.no_limit
+    invariant Inventory.replay.calls.size == line_number - 1
+      and Inventory.replay never returned false
+    invariant every contents: List<u8> {
+      if io.holds(file.name, contents) { starts_line(contents, reader.position(), line_number) }
+    }
+
     _ = reader.fill(records.max_line_bytes)
     line_size = reader.buffered().find('\n') else break
+    prove every contents: List<u8> {
+      if io.holds(file.name, contents) {
+        is_line(contents, line_number, reader.buffered()[..line_size])
+          and starts_line(contents, reader.position() + line_size + 1, line_number + 1)
+      }
+    } by {
+      next_line(contents, reader.position(), line_number, reader.buffered()[..line_size])
+    }
+
     record = records.decode(reader.buffered()[..line_size]) else fail Damaged { line_number }
     if not inventory.replay(record) { fail Damaged { line_number } }
     reader.skip(line_size + 1)
@@ -59,11 +124,51 @@ fn replay_log(file: io.File, edit inventory: Inventory) -> Int {
 
   // What's left is a torn write, unless it's a line too long to be a record. Neither is held whole.
   end = reader.position()
-  while reader.next() is some(chunk) {
-    if chunk.has('\n') { fail Damaged { line_number } }
+  prove every contents: List<u8> {
+    if io.holds(file.name, contents) {
+      not contents[end..min(end + records.max_line_bytes, contents.size)].has('\n')
+    }
+  }
+
+  while reader.fill(1) > 0 {
+    invariant reader.name == file.name and reader.end == system.no_limit
+    invariant every contents: List<u8> {
+      if io.holds(file.name, contents) {
+        end <= reader.position() <= contents.size and not contents[end..reader.position()].has('\n')
+      }
+    }
+
+    if reader.buffered().has('\n') {
+      prove every contents: List<u8> {
+        if io.holds(file.name, contents) { is_damaged(contents, line_number, inventory) }
+      } by {
+        long_line(contents, end, line_number, inventory)
+      }
+
+      fail Damaged { line_number }
+    }
+
+    reader.skip(reader.buffered().size)
+  }
+
+  prove every contents: List<u8> {
+    if io.holds(file.name, contents) { contents[end..].parts('\n') == [contents[end..]] }
+  } by {
+    parts_one(contents[end..], '\n')
   }
 
   end
+}
+
+// True if the log's complete line with this number, counting from 1, is `line` and an LF.
+spec fn is_line(log: [u8], number: Int, line: [u8]) -> Bool {
+  1 <= number < log.parts('\n').size and log.parts('\n')[number - 1] == line
+}
+
+spec fn is_damaged(log: [u8], number: Int, before: Inventory) -> Bool {
+  1 <= number < log.parts('\n').size and every record: Record {
+    not (can_follow(before, record) and is_line(log, number, records.line_of(record)))
+  }
 }
 
 // Creates or replaces an asset, and returns its identifiers once the change is on the disk.

@@ -32,7 +32,7 @@ proof fn split_undoes_join(parts: [[u8]]) {
   }
 }
 
-proof fn fits_a_line(record: Record) {
+pub proof fn fits_a_line(record: Record) {
   require record.is_valid()
   claim line_of(record).size < max_line_bytes and not line_of(record).has('\n')
 
