@@ -181,24 +181,56 @@ test "whatever fails, every answered change is kept, and the next wholly or not 
   )
 
   with_driver(() => {
-    printed = simulate(() => run_command("db", input: input_for(operations))).stdout
-    answered = printed.count("\n")
-    var model = Model {}
-    expect printed == model.answer_all(operations[..answered])
+    result = simulate(() => run_command("db", input: input_for(operations)))
+    _ = check_recovery(operations, result)
+  })
+}
 
-    has_unsaved_record = main_host().edit_disk(disk => disk.has_lost_writes())
-    recovered = answers(input_for(read_all))
-    expect recovered == state_after(operations[..answered])
-      or recovered == state_after(operations.first_items(answered + 1))
+// Checks the folder that a run of these operations has left. Returns true if it had to follow the
+// advice in NOTES.md, for a record whose sync failed and that couldn't be cut off.
+fn check_recovery(operations: [Operation], result: CommandResult) -> Bool {
+  answered = result.stdout.count("\n")
+  var model = Model {}
+  expect result.stdout == model.answer_all(operations[..answered])
 
-    // What recovery has shown must last too, and the log must take new records. The exception is a
-    // record whose sync failed and that couldn't be cut off, which reads like any other (NOTES.md).
-    if has_unsaved_record { return }
-    power_loss()
-    expect answers(input_for(read_all)) == recovered
-    expect answers("put|e|x|y|z\n").starts_with("ok ")
-    power_loss()
-    expect answers("get|e\ndel|e\ncompact\n{input_for(read_all)}") == "x|y|z\nok\nok\n{recovered}"
+  // What a failed sync has lost in compact's labels.tmp needs no help.
+  has_unsaved_record = operations.get(answered) is some(:put(_, _, _, _) | :del(_))
+    and main_host().edit_disk(disk => disk.has_lost_writes())
+  if has_unsaved_record {
+    // Only the chain in NOTES.md may get here. Each try at the cut begins by asking for the size.
+    expect Disk.sync_yielding returned :failed(_)
+    expect result.exit_code == killed or Disk.size.calls.size == 2
+    expect answers("compact\n") == "ok\n"
+  }
+
+  recovered = answers(input_for(read_all))
+  expect recovered == state_after(operations.first_items(answered + 1))
+    or (recovered == state_after(operations[..answered]) and not has_unsaved_record)
+
+  // What recovery has shown must last too, and the log must take new records.
+  power_loss()
+  expect answers(input_for(read_all)) == recovered
+  expect answers("put|e|x|y|z\n").starts_with("ok ")
+  power_loss()
+  expect answers("get|e\ndel|e\ncompact\n{input_for(read_all)}") == "x|y|z\nok\nok\n{recovered}"
+  has_unsaved_record
+}
+
+const killed = 137
+
+// A short search seldom finds this chain, so it's written out.
+test "compact saves a record whose sync failed and that couldn't be cut off" with scenarios {
+  instead_of_cut = each(
+    "crash(Disk.size, 1)",
+    "error(Disk.size, 1, failed(other)), crash(Disk.size, 2)",
+    "error(Disk.size, 1, failed(other)), error(Disk.size, 2, failed(other))",
+  )
+  faults = "error(Disk.sync_yielding, 4, failed(other)), {instead_of_cut}"
+    + ", late_power_loss(after_failed_sync, 1)"
+  operations: List<Operation> = [:put(:a, :p, :p, :q)]
+  with_driver(() => {
+    result = simulate(replay: faults, () => run_command("db", input: input_for(operations)))
+    expect check_recovery(operations, result)
   })
 }
 
