@@ -100,3 +100,48 @@ test "a compact that fills the disk leaves the log as it was" {
   expect store.compact() fails io.Error { reason: :closed, .. }
   expect log_text() == first_line.repeat(3) and io.list_names("db") == ["labels.log"]
 }
+
+// Reopens the store after a failure. What it shows then, and a change after that, have to outlast a
+// power cut. Returns the count of the label "h" that it showed.
+fn check_goes_on(compacts_first: Bool) -> Int {
+  Fs.failing_changes = []
+  Fs.lose_added_bytes()  // Or else the next append would happen to save them, in the same block.
+  var store = Store.open("db")
+  if compacts_first { store.compact() }
+  count = store.find("h").count
+  _ = store.put("later", labels("h", "x", "y"))
+  Disk.restart(each(0..3))
+  _ = take store
+
+  reopened = Store.open("db")
+  expect reopened.get("a") == labels("h", "h", "h")
+  expect reopened.get("later") == labels("h", "x", "y")
+  expect reopened.find("h").count == count + 1
+  count
+}
+
+// Each number is how many changes of the disk work before the next error.
+test "of any three disk errors in a put, only the sync and both cuts call for compact" {
+  write_log(first_line)
+  var store = Store.open("db")
+  errors: List<Int> = [each(0..=1), each(0..6), each(0..6)]
+  Fs.failing_changes = errors
+  expect store.put("b", labels("h", "h", "h")) fails io.Error { .. }
+  _ = take store
+
+  has_unsaved_record = errors == [1, 0, 0]
+  expect Fs.has_lost_writes() == has_unsaved_record
+  expect check_goes_on(compacts_first: has_unsaved_record) is 3 | 6
+}
+
+test "no three disk errors in a compact lose anything" {
+  write_log(first_line.repeat(3))
+  var store = Store.open("db")
+  errors: List<Int> = [each(0..=12), each(0..4), each(0..4)]
+  Fs.failing_changes = errors
+  store.compact() catch _ {}
+  if errors[0] == 12 { expect Fs.failing_changes.size == 3 }  // So no change was left out.
+  _ = take store
+
+  expect check_goes_on(compacts_first: false) == 3
+}
