@@ -41,7 +41,7 @@ These are about the table in memory. src/promises.stet spells most of them out.
 Two more are about the store's calls: a put or a del succeeds only after one append and then a sync, and a log that's reported as damaged isn't cut.
 
 ## What's only tested
-- A kill, a power cut or a disk failure, also during compact or recovery, keeps every answered change, and the one under way wholly or not at all (P4). NOTES.md has a chain of three faults that isn't covered.
+- A kill, a power cut or a disk failure, also during compact or recovery, keeps every answered change, and the one under way wholly or not at all (P4). NOTES.md has two exceptions: a chain of faults after which the log needs `compact`, and a power cut that leaves the unanswered line damaged.
 - Reopening and compacting never change later answers (P5). The driver is compared with a plain model.
 - The log's bytes: checksums, form, torn writes, and what put, del and compact write.
 - Parsing input, printing answers, the order of list, and whether a bad field is `malformed` or `long`.
