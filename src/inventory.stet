@@ -46,6 +46,8 @@ proof fn named_ids_are_counted(assets: Map<List<u8>, Ids>) {
   }
 }
 
+pub spec fn Inventory.is_empty(self) -> Bool { @assets.is_empty() }
+
 pub fn Inventory.new() -> Inventory { Inventory { assets: Map(), symbols: Symbols.new() } }
 
 // Makes the change, or refuses it.
@@ -90,6 +92,7 @@ fn Inventory.del(edit self, tag: [u8]) -> Answer {
 
 // Repeats a recorded change. Returns false, and changes nothing, if the record breaks R6.
 pub fn Inventory.replay(edit self, record: Record) -> Bool {
+  claim never panics
   claim result == can_follow(old self, record)
   claim if not result { identical(self, old self) }
   claim if result and record is :put(tag, labels, ids) {
@@ -210,6 +213,7 @@ fn field_refusal(given: [[u8]]) -> Refusal? {
 
 pub fn Inventory.get(self, tag: [u8]) -> Labels {
   from self
+  claim never panics
   claim succeeds == (fields.is_valid(tag) and @assets.has(tag))
   claim if succeeds { stand_for(@symbols, @assets[tag], result) }
   claim if fails reason { reason == (first_fault([tag]) else :missing) }
@@ -230,6 +234,7 @@ fn Inventory.labels_of(self, ids: Ids) -> Labels {
 
 pub fn Inventory.find(self, label: [u8]) -> Symbol {
   from self
+  claim never panics
   claim succeeds == (fields.is_valid(label) and @symbols.by_label.has(label))
   claim if succeeds {
     result.label == label

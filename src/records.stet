@@ -38,6 +38,7 @@ pub fn encode(record: Record) -> List<u8> {
 // Reads a line without its LF. Returns none if its checksum or its form is wrong. What its fields
 // hold is left for `Inventory.replay` to judge.
 pub fn decode(line: [u8]) -> Record? {
+  claim never panics
   claim if result is some(record) { line == line_of(record) }
   claim every record: Record {
     if record.is_valid() and line == line_of(record) { result == record }

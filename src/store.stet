@@ -37,6 +37,10 @@ pub fn Store.open(folder: Path) -> Store {
     io.Appender.sync,
   ]
   claim if fails Damaged(_) { io.Appender.cut_to never called }
+  claim before replay_log(file, table) {
+    file.name == log_path(folder).display() and table.is_empty()
+  }
+
   claim before io.Appender.cut_to(_, size) { last replay_log returned end and size == end }
   claim if succeeds {
     result.log is some(log)
@@ -88,11 +92,13 @@ fn replay_log(file: io.File, edit inventory: Inventory) -> Int {
   }
 
   claim if succeeds { Inventory.replay never returned false }
+  claim before Inventory.replay(_, _) { Inventory.replay never returned false }
 
   // R6: a line is only called damaged if it's complete, and spells no record that could follow.
   claim every contents: List<u8> {
     if fails Damaged(damage) and io.holds(file.name, contents) {
       is_damaged(contents, damage.line_number, inventory)
+        and Inventory.replay.calls.size >= damage.line_number - 1
     }
   }
 
