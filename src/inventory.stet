@@ -278,7 +278,5 @@ pub fn Inventory.assets_by_tag(self) -> List<([u8], Ids)> {
   }
 
   assets.sort_by(asset => asset.0)
-  prove every at in 1..assets.size { assets[at - 1].0 != assets[at].0 }
-  prove every at in 1..assets.size { not (assets[at].0 < assets[at - 1].0) }
   assets
 }

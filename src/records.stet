@@ -49,7 +49,6 @@ pub fn decode(line: [u8]) -> Record? {
   (stated, some(payload)) = line.cut(' ') else return none
   if stated != checksum(payload).bytes { return none }
 
-  proof cut_is(line, ' ')
   proof parts_rejoin(payload, payload.parts('|'), "|")
   match payload.split('|').list() {
     ["put", tag, host_id, host, model_id, model, location_id, location] => {
@@ -59,7 +58,6 @@ pub fn decode(line: [u8]) -> Record? {
         location: try parse_id(location_id),
       }
 
-      prove parts_of(:put(tag, Labels { host, model, location }, ids)) == payload.parts('|')
       :put(tag, Labels { host, model, location }, ids)
     }
     ["del", tag] => :del(tag)
@@ -80,8 +78,6 @@ fn parse_id(digits: [u8]) -> Id? {
   claim if result is some(id) { digits == decimal(id) } by { one_decimal(digits) }
   claim every id: Id {
     if digits == decimal(id) { result == id }
-  } by {
-    number_reads_back(id, 0)
   }
 
   if digits.starts_with("0") { return none }

@@ -18,6 +18,9 @@ pub proof fn reads_alike(a: Inventory, b: Inventory, field: [u8]) {
   claim if a.find(field) returns symbol { b.find(field) returns symbol }
   claim if a.find(field) fails reason { b.find(field) fails reason }
   claim a.list() == b.list() by {
+    // Without these two, only the longer search finds the proof.
+    prove every symbol in a.list() { b.list().has(symbol) } by { is_listed(b, symbol) }
+    prove every symbol in b.list() { a.list().has(symbol) } by { is_listed(a, symbol) }
     same_members_sorted(a.list(), b.list(), (x, y) => x.id < y.id)
   }
 }
@@ -81,7 +84,6 @@ pub fn rebuild(inventory: Inventory) -> Inventory? {
     spec done += 1
   })
 
-  prove inventory.assets == rebuilt.assets
   proof assets_decide_symbols(inventory, rebuilt)
   if is_accepted { rebuilt } else { none }
 }

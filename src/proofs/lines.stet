@@ -9,27 +9,6 @@ proof fn id_is_short(id: Id) {
 proof fn parts_are_plain(record: Record) {
   require record.is_valid()
   claim every part in parts_of(record) { not part.has('|') and not part.has('\n') }
-
-  if record is :put(_, _, ids) {
-    id_is_short(ids.host)
-    id_is_short(ids.model)
-    id_is_short(ids.location)
-  }
-}
-
-proof fn join_adds_only_bars(parts: [[u8]]) {
-  require every part in parts { not part.has('\n') }
-  claim not parts.join("|").has('\n')
-}
-
-proof fn split_undoes_join(parts: [[u8]]) {
-  require parts.size > 0, every part in parts { not part.has('|') }
-  claim parts.join("|").parts('|') == parts
-
-  if parts.size > 1 {
-    split_undoes_join(parts[..parts.size - 1])
-    parts_join(parts[..parts.size - 1].join("|"), '|', parts[parts.size - 1])
-  }
 }
 
 pub proof fn fits_a_line(record: Record) {
@@ -37,7 +16,6 @@ pub proof fn fits_a_line(record: Record) {
   claim line_of(record).size < max_line_bytes and not line_of(record).has('\n')
 
   parts_are_plain(record)
-  join_adds_only_bars(parts_of(record))
   if record is :put(_, _, ids) {
     id_is_short(ids.host)
     id_is_short(ids.model)
@@ -54,7 +32,5 @@ proof fn splits_into_fields(record: Record) {
     and line_of(record).cut(' ').1 == some(payload)
   claim payload.parts('|') == parts_of(record)
 
-  cut_join(checksum_of(payload), ' ', payload)
   parts_are_plain(record)
-  split_undoes_join(parts_of(record))
 }

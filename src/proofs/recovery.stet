@@ -12,10 +12,6 @@ proof fn next_line(log: [u8], at: Int, number: Int, line: [u8]) {
   require starts_line(log, at, number), not line.has('\n')
   require at + line.size < log.size, log[at..at + line.size] == line, log[at + line.size] == '\n'
   claim is_line(log, number, line) and starts_line(log, at + line.size + 1, number + 1)
-
-  rest = log[at + line.size + 1..]
-  prove log[at..] == line + ['\n'] + rest
-  parts_join(line, '\n', rest)
 }
 
 proof fn long_line(log: [u8], at: Int, number: Int, before: Inventory) {
@@ -23,9 +19,6 @@ proof fn long_line(log: [u8], at: Int, number: Int, before: Inventory) {
   require not log[at..min(at + records.max_line_bytes, log.size)].has('\n')
   claim is_damaged(log, number, before)
 
-  line = log[at..at + log[at..].find_or_end('\n')]
-  next_line(log, at, number, line)
-  prove line.size >= records.max_line_bytes
   prove every record: Record {
     if can_follow(before, record) { records.line_of(record).size < records.max_line_bytes }
   } by {

@@ -10,8 +10,6 @@ spec fn have_same_labels(a: Symbols, b: Symbols, ids: Ids) -> Bool {
 proof fn live_ids_are_named(inventory: Inventory, id: Id) {
   require inventory.symbols.is_live(id)
   claim any _, ids in inventory.assets { ids.count_of(id) > 0 }
-
-  prove references(inventory.assets, id) > 0
 }
 
 // The symbols follow from the assets, so the log needn't hold them.
@@ -22,11 +20,9 @@ proof fn assets_decide_symbols(a: Inventory, b: Inventory) {
 
   prove every id: Id { a.symbols.count_of(id) == b.symbols.count_of(id) } by {
     permutation_of_equal_maps(a.assets, b.assets)
-    prove references(a.assets, id) == references(b.assets, id)
   }
 
   prove every id: Id { a.symbols.by_id.get(id) == b.symbols.by_id.get(id) } by {
-    prove a.symbols.count_of(id) == b.symbols.count_of(id)
     if a.symbols.is_live(id) { live_ids_are_named(a, id) }
   }
 
@@ -37,9 +33,7 @@ proof fn ids_decide_labels(a: Symbols, b: Symbols) {
   require a.by_id == b.by_id
   claim a.by_label == b.by_label
 
-  prove every label, id in a.by_label { b.by_label.get(label) == id } by {
-    prove b.pairs(id, label)
-  }
+  prove every label, id in a.by_label { b.by_label.get(label) == id }
 
   prove every label, id in b.by_label { a.by_label.get(label) == id } by {
     prove a.pairs(id, label)
@@ -110,4 +104,10 @@ proof fn part_grows(part: Inventory, grown: Inventory, whole: Inventory, record:
       prove part.assets.get(tag) == ids and are_live(part.symbols, ids)
     }
   }
+}
+
+proof fn is_listed(inventory: Inventory, symbol: Symbol) {
+  require inventory.symbols.pairs(symbol.id, symbol.label)
+  require symbol.count == inventory.symbols.count_of(symbol.id)
+  claim inventory.list().has(symbol)
 }
