@@ -30,21 +30,38 @@ fn main() {
 A call fails with a `Refusal` or an `io.Error`, and `open` with `Damaged` or an `io.Error`. The step function is `Inventory.step`, in src/inventory.stet, and uses no files.
 
 ## What's proved
-These are about the table in memory. src/promises.stet spells most of them out.
-- After any step or replayed record, each count equals the number of fields that name its identifier, and each named identifier has a symbol (P1). No symbol has a count of zero, and no label has two identifiers.
+**The table in memory** (src/promises.stet)
+- After any step or replayed record, each count equals the number of fields that name its identifier, and each named identifier has a symbol (P1). No symbol has a count of zero, no label has two identifiers, and every tag and label is a valid field.
 - Step accepts a well-formed put within the field limit exactly when its tag exists or there are fewer than 1,000,000 assets. A refusal changes nothing (P2).
+- A refused put, del, get or find gives the first reason that applies: `malformed`, `long`, and then `missing` or `full`.
 - Each new label gets exactly R2's identifier, never a live one, and an existing label keeps its own (P3).
 - Step always answers, given enough memory, so identifiers never run out.
 - After a put, get returns its labels, and after a del the asset is gone. Neither changes what another asset reads back. Find returns a label's identifier and true count.
+- List gives every symbol once, by ascending identifier, with its label and its true count.
 - Replay accepts a decoded record exactly when R6 allows it, and then stores the identifiers that it has.
 
-Two more are about the store's calls: a put or a del succeeds only after one append and then a sync, and a log that's reported as damaged isn't cut.
+**The log's lines** (src/format.stet)
+- A record is written as SPEC.md says, with its Adler-32. A valid one is a single line of at most `max_line_bytes`, and reads back as the same record.
+- A line is read as a record only if it's exactly that record's line. No line makes decoding or replaying panic.
+
+**The store** (src/store.stet)
+- An open store gives the table's answers. A put or a del succeeds only after it has appended the line of that change, and nothing else, and then synced (R3). A refusal writes nothing, and a failed write or sync closes the store.
+- Opening replays the complete lines of labels.log in order, from an empty table. It cuts only what follows the last LF, and only once every line is accepted. `damaged line N` means that line N is the first that breaks R6, and then nothing is cut (R4 to R6).
+- Compact encodes one valid record for each asset, in bytewise tag order, and leaves the table alone. It renames labels.tmp over the log only once all of them are encoded and that file is synced (R7).
+
+**Reopening and compacting** (src/reopening.stet)
+- Replaying the record of a change has the same effect as the change. Replaying the records that compact encodes gives the same assets and symbols, and none is rejected.
+- Two tables with the same assets and symbols give the same answers, and are still the same after any change.
+
+**Where the proofs stop.** Each is about one call, and none is about a crash. They end at the calls of Stet's `io` library, and suppose that nothing else changes the log while it's read. No claim joins them across runs, by saying that opening gives back the table that the last run had. So the steps of P5 are proved, but P5 as a whole is only tested.
 
 ## What's only tested
-- A kill, a power cut or a disk failure, also during compact or recovery, keeps every answered change, and the one under way wholly or not at all (P4). NOTES.md has two exceptions: a chain of faults after which the log needs `compact`, and a power cut that leaves the unanswered line damaged.
+- A kill, also during compact or recovery, keeps every answered change, and the one under way wholly or not at all (P4). So does a power cut or a disk failure, with two exceptions that NOTES.md explains:
+  - If a record's sync fails and it can't be cut off, the log needs `compact`. The tests show that no other fault they try needs it, and that the log is safe again after it.
+  - A power cut can leave the unanswered last line damaged. The tests show that the earlier lines are whole.
 - Reopening and compacting never change later answers (P5). The driver is compared with a plain model.
-- The log's bytes: checksums, form, torn writes, and what put, del and compact write.
-- Parsing input, printing answers, the order of list, and whether a bad field is `malformed` or `long`.
+- That the lines which compact encodes reach labels.tmp, and that opening and compacting succeed on a disk that works.
+- The driver: splitting its input, refusing an unknown operation or a wrong field count, printing answers, and exit codes.
 - Two drivers on one folder take turns.
 
 ## Size
