@@ -28,3 +28,14 @@ test "a label pairs with its own identifier, or if it's new, with a free one" {
   expect symbols.can_pair(1, "a") and symbols.can_pair(2, "b")
   expect not symbols.can_pair(2, "a") and not symbols.can_pair(1, "b")
 }
+
+test "freeing and reusing an identifier leaves nothing behind" {
+  var symbols = Symbols.new()
+  for label in ["a", "b"] { _ = symbols.acquire(label) }
+  for _ in 0..1000 {
+    symbols.release(1)
+    expect symbols.acquire("a") == 1
+  }
+
+  expect symbols.freed.size == 0
+}
