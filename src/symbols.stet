@@ -21,6 +21,8 @@ pub type Symbols {
   claim every label, id in @by_label { @by_id.get(id) is some(entry) and entry.label == label }
   claim every id in 1..@frontier { @by_id.has(id) or @freed.items().has(id) }
   claim every id in @freed.items() { id < @frontier }
+  // It holds each just once, and no live one, so it doesn't grow with the number of changes.
+  claim every id: Id { @freed.items().count(each => each == id) <= Int(not @by_id.has(id)) }
   claim is_heap(@freed.items(), is_less)
 
 fn is_less(a: Id, b: Id) -> Bool { a < b }
