@@ -14,7 +14,7 @@ pub type Symbols {
   pub readonly by_id: Map<Id, Entry> = Map(),
   pub readonly by_label: Map<List<u8>, Id> = Map(),
   frontier: Id = 1,
-  freed: Heap<Id> = Heap(),  // It may also hold identifiers that have been taken again.
+  freed: Heap<Id> = Heap(),
 }
   claim every _, entry in @by_id { entry.count > 0 and fields.is_valid(entry.label) }
   claim every id, entry in @by_id { @by_label.get(entry.label) == id }
@@ -22,7 +22,9 @@ pub type Symbols {
   claim every id in 1..@frontier { @by_id.has(id) or @freed.items().has(id) }
   claim every id in @freed.items() { id < @frontier }
   // It holds each just once, and no live one, so it doesn't grow with the number of changes.
-  claim every id: Id { @freed.items().count(each => each == id) <= Int(not @by_id.has(id)) }
+  claim every id: Id {
+    @freed.items().count(each => each == id) <= Int(not @by_id.has(id))
+  }
   claim is_heap(@freed.items(), is_less)
 
 fn is_less(a: Id, b: Id) -> Bool { a < b }
@@ -82,9 +84,15 @@ pub fn Symbols.acquire_as(edit self, id: Id, label: [u8]) {
 
   if edit @by_id.get(id) is some(entry) {
     entry.count += 1
-  } else {
-    @by_id.put(id, Entry { label, count: 1 })
-    @by_label.put(label, id)
+    return
+  }
+
+  @by_id.put(id, Entry { label, count: 1 })
+  @by_label.put(label, id)
+  if @freed.peek() is some(least) and least == id {
+    @freed.pop(is_less)
+  } else if id < @frontier {
+    @freed.retain(other => other != id, is_less)  // Only a replay after a step gets here.
   }
 }
 
@@ -126,11 +134,7 @@ fn Symbols.least_free(edit self) -> Id {
   claim not @is_live(result) and every id in 1..result { @is_live(id) }
   claim identical(@by_id, old @by_id) and identical(@by_label, old @by_label)
 
-  while @freed.peek() is some(id) {
-    if not @by_id.has(id) { return id }
-    @freed.pop(is_less)
-  }
-
+  if @freed.peek() is some(id) { return id }
   while @by_id.has(@frontier) {
     decreases 999_999_999 - @frontier
 

@@ -39,3 +39,11 @@ test "freeing and reusing an identifier leaves nothing behind" {
 
   expect symbols.freed.size == 0
 }
+
+test "a freed identifier that's chosen isn't given out again" {
+  var symbols = Symbols.new()
+  for label in ["a", "b", "c", "d"] { _ = symbols.acquire(label) }
+  for id in [1, 2, 3] { symbols.release(id) }
+  symbols.acquire_as(2, "chosen")
+  expect ["x", "y", "z"].map(label => symbols.acquire(label)) == [1, 3, 5]
+}
