@@ -1,3 +1,4 @@
+import file_details
 import system { FakeDisk }
 
 with Fs, Disk, FileInfo, FileControl = FakeDisk.new()
@@ -168,4 +169,39 @@ test "a power cut in a long put harms at most its own line" {
     expect reopened.get("a") == labels("h", "h", "h")
     expect reopened.list().map(symbol => symbol.count) == if is_complete { [3, 3] } else { [3] }
   }
+}
+
+test "every spelling of a folder opens the same store" {
+  write_log(first_line)
+  spellings: List<Path> = ["db/", "./db", "db/.", "db/../db"]
+  var store = Store.open(spellings[each(0..spellings.size)])
+  store.del("a")
+  store.compact()
+  expect log_text() == ""
+}
+
+test "a store keeps to its own folder, when another has taken that name" {
+  var store = Store.open("db")
+  _ = store.put("b", labels("x", "y", "z"))
+  io.rename("db", "moved")
+  write_log(first_line)
+
+  store.compact()
+  expect log_text() == first_line
+  store.del("b")
+  expect log_text() == first_line
+  expect io.read_text("moved/labels.log").lines().size == 2
+}
+
+// Compact removes labels.tmp first, which would be the only copy.
+test "a log that's a link to labels.tmp isn't lost by a compact that fails" {
+  Fs.write_file("db/labels.tmp", first_line)
+  file_details.make_symlink("labels.tmp", "db/labels.log")
+  {
+    var store = Store.open("db")
+    Fs.failing_changes = [each(0..6)]
+    store.compact()
+  } catch _ {}
+
+  expect log_text() == first_line
 }

@@ -28,7 +28,7 @@ expect 0 'ok 1 1 2\n\377|\377|y\n' 'put|\200|\377|\377|y\nget|\200\n' db
 expect 0 '1|2|\377\n2|1|y\nend\n' 'list' db
 
 # Any argument is a folder, which is made along with those above it.
-for folder in --help -x a/b/c "$PWD/d/e" f/ .; do
+for folder in --help -x a/b/c "$PWD/d/e" f/ . g/.; do
   expect 0 'ok 1 2 3\n' 'put|a|x|y|z\n' "$folder"
   test -s "$folder/labels.log"
 done
