@@ -19,5 +19,6 @@
 - Fields are bytes, and needn't be UTF-8. A CR before the LF is part of the last field, so that line is malformed.
 - The one argument is always the folder, even if it looks like an option.
 - Opening a folder creates an empty `labels.log` if there's none, so the folder and the log have to be writable even for get, find and list.
-- A `labels.log` that's a symbolic link out of the folder is refused with `storage`.
+- The folder may be a symbolic link, but a `labels.log` that's one is refused with `storage`.
+- An open store keeps to the folder that it opened, even if that's moved or its name is given to another.
 - If standard input or output fails, the driver says so on standard error and exits with 1. A closed output pipe ends it quietly with 141.

@@ -9,6 +9,9 @@ import ./inventory {
 import ./records
 import ./symbols { Symbol }
 
+const log_name = "labels.log"
+const draft_name = "labels.tmp"
+
 // The first line of the log that breaks R6, counting from 1.
 pub data Damaged { line_number: Int }
 
@@ -20,25 +23,28 @@ Damaged is Shown {
 // memory may be ahead of the disk, so every call fails with `closed`. Drop the store, and open it
 // again.
 pub unique type Store {
-  folder: Path,
+  folder: io.Folder,  // It's held open, since its path may come to name another folder.
   inventory: Inventory,
   log: io.Appender?,  // It's taken out for each write, and put back only if that succeeds.
   lock: io.Lock,
 }
 
 // Creates the folder if it's absent, waits until no other store has it open, and recovers.
-pub fn Store.open(folder: Path) -> Store {
+pub fn Store.open(path: Path) -> Store {
   claim never uses files except [
     files.read,
-    io.make_folders,
-    io.lock,
-    io.open_appender,
+    io.Folder.open_or_create,
+    io.Folder.lock,
+    io.Folder.open_appender,
     io.Appender.cut_to,
     io.Appender.sync,
   ]
   claim if fails Damaged(_) { io.Appender.cut_to never called }
+  claim before io.Folder.open_or_create(opened) { opened == path }
   claim before replay_log(file, table) {
-    file.name == log_path(folder).display() and table.is_empty()
+    table.is_empty() and any io.Folder.open_appender(_, name) returned opened {
+      name == "labels.log" and file.name == opened.file.name
+    }
   }
 
   claim before io.Appender.cut_to(_, size) { last replay_log returned end and size == end }
@@ -51,11 +57,11 @@ pub fn Store.open(folder: Path) -> Store {
       }
   }
 
-  io.make_folders(folder)
+  folder = io.Folder.open_or_create(path)
 
   // The lock is on the folder, since compacting replaces the log.
-  lock = io.lock("{folder}/")
-  var log = io.open_appender(log_path(folder))
+  lock = folder.lock()
+  var log = folder.open_appender(log_name)
   var inventory = Inventory.new()
   end = replay_log(log.file, edit inventory)
   if end < log.size { log.cut_to(end) }
@@ -65,9 +71,6 @@ pub fn Store.open(folder: Path) -> Store {
   log.sync()
   Store { folder, inventory, log, lock }
 }
-
-fn log_path(folder: Path) -> Path { "{folder}/labels.log" }
-fn draft_path(folder: Path) -> Path { "{folder}/labels.tmp" }
 
 // Returns the offset at which the last complete line ends.
 fn replay_log(file: io.File, edit inventory: Inventory) -> Int {
@@ -286,38 +289,48 @@ pub fn Store.compact(edit self) {
   }
 
   // The harm to rule out: the only copy of the data is touched before a whole new one is synced.
-  claim never uses files except [io.remove, io.stage_with, io.rename, io.open_appender]
-  claim before io.remove(path, _) { path == draft_path(old @folder) }
-  claim before io.stage_with(_, at, is_synced) {
-    at == draft_path(old @folder) and is_synced and not io.stage_with called
+  claim never uses files except [
+    io.Folder.remove,
+    io.Folder.stage_with,
+    io.Folder.rename,
+    io.Folder.open_appender,
+  ]
+  claim before io.Folder.remove(_, name, _) { name == "labels.tmp" }
+  claim before io.Folder.stage_with(_, _, at, _, is_synced, _) {
+    at == "labels.tmp" and is_synced and not io.Folder.stage_with called
   }
 
-  claim before io.rename(from, to, is_synced) {
-    from == draft_path(old @folder)
-      and to == log_path(old @folder)
+  claim before io.Folder.rename(_, from, to, is_synced, _) {
+    from == "labels.tmp"
+      and to == "labels.log"
       and is_synced
-      and io.stage_with returned _
+      and io.Folder.stage_with returned _
       and records.encode.calls.size == assets.size
   }
 
   // Later changes go to the new log, or else the store is closed.
-  claim before io.open_appender(path) { path == log_path(old @folder) and io.rename returned _ }
-  claim if succeeds { io.open_appender returned _ and @log is not none } else { @log is none }
+  claim before io.Folder.open_appender(_, name) {
+    name == "labels.log" and io.Folder.rename returned _
+  }
+
+  claim if succeeds {
+    io.Folder.open_appender returned _ and @log is not none
+  } else {
+    @log is none
+  }
 
   @check_open()
 
   // The open log is about to be the wrong file, so a failure from here on closes the store.
   @log = none
-  path = log_path(@folder)
-  draft = draft_path(@folder)
-  io.remove(draft, durable: false)
-  io.stage_with(
-    path,
-    at: draft,
+  @folder.remove(draft_name, durable: false)
+  @folder.stage_with(
+    log_name,
+    at: draft_name,
     add => @inventory.each_record(record => add(records.encode(record))),
   )
-  io.rename(draft, path)  // This syncs the folder too.
-  @log = io.open_appender(path)
+  @folder.rename(draft_name, log_name)  // This syncs the folder too.
+  @log = @folder.open_appender(log_name)
 }
 
 fn Store.append(edit self, record: Record) {
@@ -349,4 +362,4 @@ fn Store.check_open(self) {
   if @log is none { fail @closed() }
 }
 
-fn Store.closed(self) -> io.Error { io.error(log_path(@folder), :closed) }
+fn Store.closed(self) -> io.Error { @folder.error(log_name, :closed) }
