@@ -205,3 +205,12 @@ test "a log that's a link to labels.tmp isn't lost by a compact that fails" {
 
   expect log_text() == first_line
 }
+
+test "a store that has failed can be replaced by a new one" {
+  write_log(first_line)
+  var store = Store.open("db")
+  Fs.failing_syncs = 1
+  expect store.del("a") fails io.Error { .. }
+  store = Store.open("db")  // The old store isn't dropped until this has returned.
+  expect store.get("a") == labels("h", "h", "h")
+}
