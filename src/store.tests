@@ -214,3 +214,31 @@ test "a store that has failed can be replaced by a new one" {
   store = Store.open("db")  // The old store isn't dropped until this has returned.
   expect store.get("a") == labels("h", "h", "h")
 }
+
+test "a store keeps others out of its folder exactly as long as it answers" {
+  write_log(first_line)
+  var store = Store.open("db")
+  Fs.failing_changes = [each(0..=12), each(0..2)]
+  match each(0..4) {
+    0 => _ = store.put("b", labels("x", "y", "z"))
+    1 => store.del("a")
+    2 => store.del("absent")
+    else => store.compact()
+  } catch _ {}
+
+  is_open = {
+    _ = store.list()
+    true
+  } catch _ {
+    false
+  }
+
+  is_locked = {
+    _ = io.lock("db/", wait: 0s)
+    false
+  } catch io.Error { reason: :busy, .. } {
+    true
+  }
+
+  expect is_locked == is_open
+}
