@@ -20,14 +20,16 @@ Damaged is Shown {
 }
 
 // A call fails with a `Refusal`, which changes nothing, or with an `io.Error`. After an `io.Error`,
-// memory may be ahead of the disk, so every call fails with `closed`. Drop the store, and open it
-// again.
+// memory may be ahead of the disk, so the store lets go of its folder, and every call fails with
+// `closed`. Open a new one to go on.
 pub unique type Store {
   folder: io.Folder,  // It's held open, since its path may come to name another folder.
   inventory: Inventory,
-  log: io.Appender?,  // It's taken out for each write, and put back only if that succeeds.
-  lock: io.Lock,
+  log: LockedLog?,  // It's taken out for each write, and put back only if that succeeds.
 }
+
+// The lock is on the folder, since compacting replaces the log.
+type LockedLog { appender: io.Appender, lock: io.Lock }
 
 // Creates the folder if it's absent, waits until no other store has it open, and recovers.
 pub fn Store.open(path: Path) -> Store {
@@ -50,16 +52,14 @@ pub fn Store.open(path: Path) -> Store {
   claim before io.Appender.cut_to(_, size) { last replay_log returned end and size == end }
   claim if succeeds {
     result.log is some(log)
-      and log.synced_size == log.size
+      and log.appender.synced_size == log.appender.size
       and io.Appender.sync returned _
       and any replay_log(_, replayed) returned end {
-        log.size <= end and identical(result.inventory, replayed)
+        log.appender.size <= end and identical(result.inventory, replayed)
       }
   }
 
   folder = io.Folder.open_or_create(path)
-
-  // The lock is on the folder, since compacting replaces the log.
   lock = folder.lock()
   var log = folder.open_appender(log_name)
   var inventory = Inventory.new()
@@ -69,7 +69,7 @@ pub fn Store.open(path: Path) -> Store {
   // An earlier run may have been killed before its sync, and our answers will rely on what it
   // wrote.
   log.sync()
-  Store { folder, inventory, log, lock }
+  Store { folder, inventory, log: LockedLog { appender: log, lock } }
 }
 
 // Returns the offset at which the last complete line ends.
@@ -240,8 +240,8 @@ pub fn Store.del(edit self, tag: [u8]) {
 // R3: the log has gained this record's line and nothing else, and all of it is synced.
 spec fn has_saved(before: Store, after: Store, record: Record) -> Bool {
   line = records.line_of(record) + "\n"
-  before.log is some(earlier)
-    and after.log is some(log)
+  before.log is some(LockedLog { appender: earlier, .. })
+    and after.log is some(LockedLog { appender: log, .. })
     and log.added == earlier.added + line
     and log.size == earlier.size + line.size
     and log.synced_size == log.size
@@ -319,10 +319,8 @@ pub fn Store.compact(edit self) {
     @log is none
   }
 
-  @check_open()
-
   // The open log is about to be the wrong file, so a failure from here on closes the store.
-  @log = none
+  var log = @log.take() else fail @closed()
   @folder.remove(draft_name, durable: false)
   @folder.stage_with(
     log_name,
@@ -330,7 +328,8 @@ pub fn Store.compact(edit self) {
     add => @inventory.each_record(record => add(records.encode(record))),
   )
   @folder.rename(draft_name, log_name)  // This syncs the folder too.
-  @log = @folder.open_appender(log_name)
+  log.appender = @folder.open_appender(log_name)
+  @log = log
 }
 
 fn Store.append(edit self, record: Record) {
@@ -347,11 +346,11 @@ fn Store.append(edit self, record: Record) {
   }
 
   var log = @log.take() else fail @closed()
-  log.add(records.encode(record))
-  log.sync() catch cause {
+  log.appender.add(records.encode(record))
+  log.appender.sync() catch cause {
     // The record would read back in the next run without being on the disk. A failed sync tries to
     // cut it off, but doesn't say if that failed too.
-    log.cut_to(log.synced_size)
+    log.appender.cut_to(log.appender.synced_size)
     fail cause
   }
 
