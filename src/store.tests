@@ -147,9 +147,8 @@ test "no three disk errors in a compact lose anything" {
   expect check_goes_on(compacts_first: false) == 3
 }
 
-// The other tests' logs fit in one 512-byte sector. This record doesn't, so the disk may keep its
-// LF and lose an earlier piece, which R6 calls damage (NOTES.md).
-test "a power cut in a long put harms at most its own line" {
+// This record spans several 512-byte sectors, which a disk may save in any order.
+test "a power cut in a long put leaves it there wholly or not at all" {
   write_log(first_line)
   long = "x".repeat(255)
   var store = Store.open("db")
@@ -158,17 +157,10 @@ test "a power cut in a long put harms at most its own line" {
   Disk.restart(each(0..40))
   _ = take store
 
-  text = log_text()
-  unanswered = try text.strip_prefix(first_line)
-  is_complete = unanswered.ends_with("\n")
-  if is_complete and unanswered.has(0) {
-    expect Store.open("db") fails Damaged { line_number: 2 }
-    expect log_text() == text
-  } else {
-    reopened = Store.open("db")
-    expect reopened.get("a") == labels("h", "h", "h")
-    expect reopened.list().map(symbol => symbol.count) == if is_complete { [3, 3] } else { [3] }
-  }
+  is_complete = (try log_text().strip_prefix(first_line)).ends_with("\n")
+  reopened = Store.open("db")
+  expect reopened.get("a") == labels("h", "h", "h")
+  expect reopened.list().map(symbol => symbol.count) == if is_complete { [3, 3] } else { [3] }
 }
 
 test "every spelling of a folder opens the same store" {
