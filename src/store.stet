@@ -336,6 +336,11 @@ fn Store.append(edit self, record: Record) {
   claim never uses files except [io.Appender.add, io.Appender.sync, io.Appender.cut_to]
   claim before io.Appender.add(_, bytes) { bytes == records.line_of(record) + "\n" }
 
+  // The harm to rule out: a power cut keeps an LF, and loses a sector of the line before it.
+  claim before io.Appender.add(log, bytes) {
+    if bytes.has('\n') { (log.size + bytes.size - 1) / 512 == log.synced_size / 512 }
+  }
+
   // Only what a failed sync was to save is ever cut off.
   claim before io.Appender.cut_to(log, size) {
     io.Appender.sync failed _ and size == log.synced_size

@@ -163,6 +163,38 @@ test "a power cut in a long put leaves it there wholly or not at all" {
   expect reopened.list().map(symbol => symbol.count) == if is_complete { [3, 3] } else { [3] }
 }
 
+// Writes a log of exactly this size, in which every field is "h".
+fn write_log_of_size(size: Int) {
+  tag = "t".repeat(1 + size % first_line.size)
+  filler = records.encode(:put(tag, labels("h", "h", "h"), Ids { host: 7, model: 7, location: 7 }))
+  Fs.write_file("db/labels.log", concat([first_line.repeat(size / first_line.size - 1), filler]))
+}
+
+// The record starts at every place from which it reaches the end of the first sector.
+test "wherever a record lies in the log, a power cut leaves it there wholly or not at all" {
+  start = each(480..=512)
+  write_log_of_size(start)
+  before = log_text()
+  expect before.size == start
+
+  var store = Store.open("db")
+  is_put = each(true, false)
+  Fs.power_loss_after = each(0..=4)
+  is_answered = {
+    if is_put { _ = store.put("b", labels("n", "h", "r")) } else { store.del("a") }
+    true
+  } catch io.Error(_) {
+    false
+  }
+
+  Disk.restart(each(0..40))
+  _ = take store
+
+  _ = Store.open("db")
+  line = if is_put { "40410702 put|b|1|n|7|h|2|r\n" } else { "062a0213 del|a\n" }
+  expect log_text() == before + line or (log_text() == before and not is_answered)
+}
+
 test "every spelling of a folder opens the same store" {
   write_log(first_line)
   spellings: List<Path> = ["db/", "./db", "db/.", "db/../db"]
