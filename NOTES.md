@@ -3,7 +3,6 @@
 ## Open questions
 - **What should happen when a write or a sync fails?** SPEC.md only covers opening and reading. The driver doesn't answer that operation, prints `storage` and exits with 1. The change is then in the log wholly or not at all. In the library, the store lets go of the folder and fails every later call, and the caller opens a new one.
 - **Should every start copy the log, to survive one more chain of faults?** If a sync fails, and the driver is killed or the disk fails again before that record is cut off, the next run can't tell it from a saved one. A later power cut can then lose it along with the changes just after it, or leave the log damaged. Only rewriting the whole log at each start would prevent that, and SPEC.md only promises to survive a kill, so it isn't done. After a `storage` failure, run `compact` first, which rewrites the log. A driver that's killed just then prints nothing, so on a failing disk, do that after a kill too.
-- **Should recovery drop a last line that a power cut has left with a hole?** A disk saves a write in 512-byte pieces, in any order. If the power fails during a put or a del, the record's LF can be saved without an earlier piece. R6 makes that a damaged line, so the driver exits with 3 until someone removes the line by hand. That change was never answered, and the earlier lines are whole. Recovery can't tell it from damage to an answered record, so it follows R6.
 - **May two programs use one folder at once?** SPEC.md doesn't say. They would hand out the same identifier twice, so the second one waits until the first has closed the folder.
 
 ## Rules that must always hold
@@ -16,6 +15,7 @@
 7. A damaged log is reported, and never repaired, cut or guessed at.
 
 ## Other rules
+- A record that crosses a 512-byte sector of the log is synced before its LF is written, so that a power cut can only leave a torn write. That put or del takes two syncs. A disk that leaves stray bytes in an unsynced sector could still leave an LF there, and so a damaged line.
 - Fields are bytes, and needn't be UTF-8. A CR before the LF is part of the last field, so that line is malformed.
 - The one argument is always the folder, even if it looks like an option.
 - Opening a folder creates an empty `labels.log` if there's none, so the folder and the log have to be writable even for get, find and list.

@@ -45,7 +45,7 @@ A call fails with a `Refusal` or an `io.Error`, and `open` with `Damaged` or an 
 - A line is read as a record only if it's exactly that record's line. No line makes decoding or replaying panic.
 
 **The store** (src/store.stet)
-- An open store gives the table's answers. A put or a del succeeds only after it has appended the line of that change, and nothing else, and then synced (R3). A refusal writes nothing, and a failed write or sync closes the store.
+- An open store gives the table's answers. A put or a del succeeds only after it has appended the line of that change, and nothing else, and then synced (R3). It writes the LF only once every earlier 512-byte sector of the line is synced. A refusal writes nothing, and a failed write or sync closes the store.
 - Opening replays the complete lines of labels.log in order, from an empty table. It cuts only what follows the last LF, and only once every line is accepted. `damaged line N` means that line N is the first that breaks R6, and then nothing is cut (R4 to R6).
 - Compact encodes one valid record for each asset, in bytewise tag order, and leaves the table alone. It renames labels.tmp over the log only once all of them are encoded and that file is synced (R7).
 
@@ -56,9 +56,7 @@ A call fails with a `Refusal` or an `io.Error`, and `open` with `Damaged` or an 
 **Where the proofs stop.** Each is about one call, and none is about a crash. They end at the calls of Stet's `io` library, and suppose that nothing else changes the log while it's read. No claim joins them across runs, by saying that opening gives back the table that the last run had. So the steps of P5 are proved, but P5 as a whole is only tested.
 
 ## What's only tested
-- A kill, also during compact or recovery, keeps every answered change, and the one under way wholly or not at all (P4). So does a power cut or a disk failure, with two exceptions that NOTES.md explains:
-  - If a record's sync fails and it can't be cut off, the log needs `compact`. The tests show that no other fault they try needs it, and that the log is safe again after it.
-  - A power cut can leave the unanswered last line damaged. The tests show that the earlier lines are whole.
+- A kill, also during compact or recovery, keeps every answered change, and the one under way wholly or not at all (P4). So does a power cut or a disk failure, with one exception that NOTES.md explains. If a record's sync fails and it can't be cut off, the log needs `compact`. The tests show that the log is safe again after that.
 - Reopening and compacting never change later answers (P5). The driver is compared with a plain model.
 - That the lines which compact encodes reach labels.tmp, and that opening and compacting succeed on a disk that works.
 - The driver: splitting its input, refusing an unknown operation or a wrong field count, printing answers, and exit codes.

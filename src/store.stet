@@ -11,6 +11,7 @@ import ./symbols { Symbol }
 
 const log_name = "labels.log"
 const draft_name = "labels.tmp"
+const sector_bytes = 512  // The least that a disk writes at once.
 
 // The first line of the log that breaks R6, counting from 1.
 pub data Damaged { line_number: Int }
@@ -182,10 +183,7 @@ spec fn is_damaged(log: [u8], number: Int, before: Inventory) -> Bool {
 
 // Creates or replaces an asset, and returns its identifiers once the change is on the disk.
 pub fn Store.put(edit self, tag: [u8], labels: Labels) -> Ids {
-  claim if succeeds {
-    io.Appender.add.calls.size == 1 and io.Appender.sync returned _
-  }
-
+  claim if succeeds { io.Appender.sync returned _ }
   claim before io.Appender.sync(_) { io.Appender.add returned _ }
   claim never uses files except [Store.append]
   claim if succeeds {
@@ -214,10 +212,7 @@ pub fn Store.put(edit self, tag: [u8], labels: Labels) -> Ids {
 
 // Deletes an asset, and returns once the change is on the disk.
 pub fn Store.del(edit self, tag: [u8]) {
-  claim if succeeds {
-    io.Appender.add.calls.size == 1 and io.Appender.sync returned _
-  }
-
+  claim if succeeds { io.Appender.sync returned _ }
   claim before io.Appender.sync(_) { io.Appender.add returned _ }
   claim never uses files except [Store.append]
   claim if succeeds {
@@ -333,8 +328,12 @@ pub fn Store.compact(edit self) {
 }
 
 fn Store.append(edit self, record: Record) {
+  proved require record.is_valid()
   claim never uses files except [io.Appender.add, io.Appender.sync, io.Appender.cut_to]
-  claim before io.Appender.add(_, bytes) { bytes == records.line_of(record) + "\n" }
+  claim before io.Appender.add(log, bytes) {
+    old @log is some(earlier)
+      and (log.added + bytes).is_prefix_of(earlier.appender.added + records.line_of(record) + "\n")
+  }
 
   // The harm to rule out: a power cut keeps an LF, and loses a sector of the line before it.
   claim before io.Appender.add(log, bytes) {
@@ -351,15 +350,26 @@ fn Store.append(edit self, record: Record) {
   }
 
   var log = @log.take() else fail @closed()
-  log.appender.add(records.encode(record))
-  log.appender.sync() catch cause {
-    // The record would read back in the next run without being on the disk. A failed sync tries to
-    // cut it off, but doesn't say if that failed too.
-    log.appender.cut_to(log.appender.synced_size)
-    fail cause
+  line = records.encode(record)
+  if (log.appender.size + line.size - 1) / sector_bytes == log.appender.synced_size / sector_bytes {
+    add_and_sync(edit log.appender, line)
+  } else {
+    // A disk saves sectors in any order. Until it has its LF, a line with a hole is a torn write.
+    add_and_sync(edit log.appender, line[..line.size - 1])
+    add_and_sync(edit log.appender, "\n")
   }
 
   @log = log
+}
+
+fn add_and_sync(edit log: io.Appender, bytes: [u8]) {
+  log.add(bytes)
+  log.sync() catch cause {
+    // The bytes would read back in the next run without being on the disk. A failed sync tries to
+    // cut them off, but doesn't say if that failed too.
+    log.cut_to(log.synced_size)
+    fail cause
+  }
 }
 
 fn Store.check_open(self) {

@@ -135,6 +135,16 @@ test "of any three disk errors in a put, only the sync and both cuts call for co
   expect check_goes_on(compacts_first: has_unsaved_record) is 3 | 6
 }
 
+// This record crosses into the second sector, so it has two writes and two syncs.
+test "of any three disk errors in a split put, only the LF's sync and both cuts call for compact" {
+  write_log(first_line.repeat(18))
+  var store = Store.open("db")
+  errors: List<Int> = [each(0..=3), each(0..6), each(0..6)]
+  Fs.failing_changes = errors
+  expect store.put("b", labels("h", "h", "h")) fails io.Error { .. }
+  expect check_goes_on(compacts_first: errors == [3, 0, 0]) is 3 | 6
+}
+
 test "no three disk errors in a compact lose anything" {
   write_log(first_line.repeat(3))
   var store = Store.open("db")
