@@ -2,7 +2,7 @@
 
 ## Open questions
 - **What should happen when a write or a sync fails?** SPEC.md only covers opening and reading. The driver doesn't answer that operation, prints `storage` and exits with 1. The change is then in the log wholly or not at all. In the library, the store lets go of the folder and fails every later call, and the caller opens a new one.
-- **Should every start copy the log, to survive one more chain of faults?** If a sync fails, and the driver is killed or the disk fails again before that record is cut off, the next run can't tell it from a saved one. A later power cut can then lose it along with the changes just after it, or leave the log damaged. Only rewriting the whole log at each start would prevent that, and SPEC.md only promises to survive a kill, so it isn't done. After a `storage` failure, run `compact` first, which rewrites the log. A driver that's killed just then prints nothing, so on a failing disk, do that after a kill too.
+- **Should every start copy the log, to survive one more chain of faults?** If a sync fails, and the driver is killed or the disk fails again before that record is cut off, the next run can't tell it from a saved one. The same goes if the driver is killed before a sync, and the next start's own sync fails. A later power cut can then lose it along with the changes just after it, or leave the log damaged. Only rewriting the whole log at each start would prevent that, and SPEC.md only promises to survive a kill, so it isn't done. After a `storage` failure, run `compact` first, which rewrites the log. A driver that's killed just then prints nothing, so on a failing disk, do that after a kill too.
 - **May two programs use one folder at once?** SPEC.md doesn't say. They would hand out the same identifier twice, so the second one waits until the first has closed the folder.
 
 ## Rules that must always hold

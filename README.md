@@ -56,7 +56,7 @@ A call fails with a `Refusal` or an `io.Error`, and `open` with `Damaged` or an 
 **Where the proofs stop.** Each is about one call, and none is about a crash. They end at the calls of Stet's `io` library, and suppose that nothing else changes the log while it's read. No claim joins them across runs, by saying that opening gives back the table that the last run had. So the steps of P5 are proved, but P5 as a whole is only tested.
 
 ## What's only tested
-- A kill, also during compact or recovery, keeps every answered change, and the one under way wholly or not at all (P4). So does a power cut or a disk failure, with one exception that NOTES.md explains. If a record's sync fails and it can't be cut off, the log needs `compact`. The tests show that the log is safe again after that.
+- A kill, also during compact or recovery, keeps every answered change, and the one under way wholly or not at all (P4). So does a power cut or a disk failure, with one exception that NOTES.md explains. If a record's sync fails and it isn't cut off, which takes a kill or a second failure too, the log needs `compact`. The tests show that the log is safe again after that.
 - Reopening and compacting never change later answers (P5). The driver is compared with a plain model.
 - That the lines which compact encodes reach labels.tmp, and that opening and compacting succeed on a disk that works.
 - The driver: splitting its input, refusing an unknown operation or a wrong field count, printing answers, and exit codes.

@@ -276,3 +276,15 @@ test "a store keeps others out of its folder exactly as long as it answers" {
 
   expect is_locked == is_open
 }
+
+// A run was killed between its write and its sync, and the disk fails as the next one opens.
+test "compact saves a killed run's record, if the next open fails to sync it" {
+  write_log(first_line)
+  io.sync_all(["db/labels.log", "db", "."])
+  io.open_to_write("db/labels.log").add("40410702 put|b|1|n|7|h|2|r\n")
+  Fs.failing_changes = [1]
+  expect Store.open("db") fails io.Error { .. }
+  Fs.lose_added_bytes()
+  expect Fs.has_lost_writes()
+  expect check_goes_on(compacts_first: true) == 4
+}
