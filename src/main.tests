@@ -4,6 +4,8 @@ import server/scenarios {
   CommandResult, DiskFault, becomes_true, check_concurrent, main_host, power_loss, read_file,
   run_command, set_disk_fault, start_command,
 }
+import system { FakeDisk, FakeStdin, FakeStdout }
+import tasks
 import ./model { Field, Model, Operation, Tag, Word }
 
 fn with_driver(files: [(Str, [u8])] = [], scene: fn()) {
@@ -281,4 +283,18 @@ test "two drivers on one folder act as if one ran after the other" with scenario
       second_input: "put|b|z|z|y\ncompact\nlist\n",
     )
   )
+}
+
+// Runs the driver with 1 MB of memory, and returns what it printed.
+fn answers_in_little_memory(input: [u8]) -> Text {
+  with Fs, Disk, FileInfo, FileControl = FakeDisk.new(),
+      Stdin = FakeStdin.new(input),
+      Stdout = FakeStdout.new() {
+    tasks.isolated(limits: tasks.Limits { memory: 1 << 20 }, () => serve("db"))
+    Stdout.out.utf8_lossy()
+  }
+}
+
+test "a line that's larger than memory is answered" {
+  expect answers_in_little_memory("get|{"x".repeat(4 << 20)}\nlist\n") == "error long\nend\n"
 }
