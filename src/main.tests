@@ -298,3 +298,46 @@ fn answers_in_little_memory(input: [u8]) -> Text {
 test "a line that's larger than memory is answered" {
   expect answers_in_little_memory("get|{"x".repeat(4 << 20)}\nlist\n") == "error long\nend\n"
 }
+
+// Each ~ stands for 2 MB of the filler.
+test "no kind of line needs more memory, or gets another answer, for being huge" {
+  (line, filler, answer) = each(
+    ("put|~|x|y|z", "x", "long"),
+    ("put|a|x|y|~", "é", "long"),
+    ("put|~|~|~|~", "x", "long"),
+    ("del|~", " ", "long"),
+    ("find|~", "x", "long"),
+    ("find|\r~", "x", "malformed"),
+    ("find|~\r~", "x", "malformed"),
+    ("find|~\r", "x", "malformed"),
+    ("find|~", "\u{7f}", "malformed"),
+    ("put|~||y|~", "x", "malformed"),
+    ("put|~|x|~", "x", "malformed"),
+    ("put|a|x|y|z|~", "x", "malformed"),
+    ("put|a|x|y|z~", "|", "malformed"),
+    ("put|a|x|y|~", "x|", "malformed"),
+    ("list~", " ", "malformed"),
+  )
+  huge = line.replace("~", filler.repeat((2 << 20) / filler.size))
+  expect answers_in_little_memory("{huge}\nlist\n{huge}") == "error {answer}\nend\nerror {answer}\n"
+}
+
+test "a line gets the same answer wherever it's split between reads" with scenarios {
+  most = "x".repeat(255)
+  (line, answer) = each(
+    ("put|{most}|{most}|y|{most}", "ok 1 2 1"),
+    ("put|a|x|y|{most}x", "error long"),
+    ("put|a|{most}xx\r|y|z", "error malformed"),
+    ("put|a|x|y|z|", "error malformed"),
+  )
+  with_driver(() => {
+    driver = start_command("db")
+    for at in 0..line.size {
+      driver.type_text(line[at..at + 1])
+      _ = tasks.sleep(1ms)
+    }
+
+    driver.close_input()
+    expect driver.wait_for_exit(1s) == 0 and driver.stdout() == "{answer}\n"
+  })
+}
