@@ -63,4 +63,4 @@ A call fails with a `Refusal` or an `io.Error`, and `open` with `Damaged` or an 
 - Two drivers on one folder take turns.
 
 ## Size
-test/large.py runs a full table of 1,000,000 assets and 3,000,000 labels. Recovering it takes about a second with short fields. With 255 bytes in every field, it takes about 4 seconds and 2.2 GB. The log is read in pieces, but a line of standard input is held whole.
+test/large.py runs a full table of 1,000,000 assets and 3,000,000 labels. Recovering it takes about a second with short fields. With 255 bytes in every field, it takes about 4 seconds and 2.2 GB. The log and standard input are read in pieces, so a line of any length takes little memory.

@@ -15,3 +15,16 @@ pub fn is_malformed(field: [u8]) -> Bool {
 }
 
 pub fn is_long(field: [u8]) -> Bool { field.size > max_bytes }
+
+// Returns a few bytes that can stand in for the start of a field, however that field goes on.
+pub fn abridge(start: [u8]) -> [u8] {
+  claim result.size <= 256
+  claim every rest: List<u8> {
+    is_well_formed(result + rest) == is_well_formed(start + rest)
+      and is_valid(result + rest) == is_valid(start + rest)
+      and (not is_valid(start + rest) or result == start)
+  }
+
+  if not is_long(start) { return start }
+  if is_malformed(start) { "\u{7f}" } else { start[..max_bytes + 1] }
+}

@@ -11,9 +11,7 @@ type StreamError { cause: io.Error }
 
 fn serve(folder: Path) {
   var store = Store.open(folder), input = io.stdin()
-
-  // Unlike `read_line`, this keeps a CR, which has to make its line malformed.
-  while (input.read_until('\n') catch cause { fail StreamError { cause } }) is some(line) {
+  while (protocol.read_line(edit input) catch cause { fail StreamError { cause } }) is some(line) {
     if line.is_empty() { continue }
     protocol.answer(edit store, line, bytes => Stdout.write(bytes))
 

@@ -1,7 +1,40 @@
 // The driver's lines: each one is a call of the store, and its answer.
+import io
+import ./fields
 import ./inventory { Labels, Refusal }
 import ./store { Store }
 import ./symbols { Symbol }
+
+// The longest line is a put, with its operation and four fields.
+const max_parts = 5
+
+// Returns the next line without its LF, or none at the end. Unlike `io.Reader.read_line`, it keeps
+// a CR. Of a huge line, it keeps only enough to get the same refusal.
+pub fn read_line(edit input: io.Reader) -> List<u8>? {
+  var line = List<u8>()
+  while input.fill(1) > 0 {
+    if input.buffered().find('\n') is some(size) {
+      line.extend(input.buffered()[..size])
+      input.skip(size + 1)
+      return line
+    }
+
+    line = abridge(concat([line, input.buffered()]))
+    input.skip(input.buffered().size)
+  }
+
+  if line.is_empty() { none } else { line }
+}
+
+fn abridge(start: [u8]) -> List<u8> {
+  var parts = List<[u8]>()
+  for part in start.split('|') {
+    parts.push(fields.abridge(part))
+    if parts.size > max_parts { break }  // That's enough to keep the line malformed.
+  }
+
+  parts.join("|")
+}
 
 // Performs the line's operation, and passes its answer to `print`.
 pub fn answer(edit store: Store, line: [u8], print: fn([u8])) {
@@ -10,7 +43,7 @@ pub fn answer(edit store: Store, line: [u8], print: fn([u8])) {
 
 fn perform(edit store: Store, line: [u8], print: fn([u8])) {
   // No operation has this many fields, and a list of them could dwarf the line.
-  if line.count(byte => byte == '|') > 4 { fail Refusal.malformed }
+  if line.count(byte => byte == '|') >= max_parts { fail Refusal.malformed }
 
   match line.split('|').list() {
     ["put", tag, host, model, location] => {
