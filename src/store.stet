@@ -42,8 +42,15 @@ pub fn Store.open(path: Path) -> Store {
     io.Appender.cut_to,
     io.Appender.sync,
   ]
-  claim if fails Damaged(_) { io.Appender.cut_to never called }
+  claim if fails Damaged(damage) {
+    io.Appender.cut_to never called
+      and any replay_log(_, _) failed found { found is Damaged(reported) and reported == damage }
+  }
+
   claim before io.Folder.open_or_create(opened) { opened == path }
+  claim before io.Folder.lock(_, _, is_shared) { not is_shared }
+  claim before io.Folder.open_appender(_, _) { io.Folder.lock returned _ }
+  claim replay_log.calls.size <= 1
   claim before replay_log(file, table) {
     table.is_empty() and any io.Folder.open_appender(_, name) returned opened {
       name == "labels.log" and file.name == opened.file.name
@@ -102,15 +109,21 @@ fn replay_log(file: io.File, edit inventory: Inventory) -> Int {
   claim every contents: List<u8> {
     if fails Damaged(damage) and io.holds(file.name, contents) {
       is_damaged(contents, damage.line_number, inventory)
-        and Inventory.replay.calls.size >= damage.line_number - 1
+        and Inventory.replay.calls.size
+          == damage.line_number - 1 + Int(Inventory.replay returned false)
     }
   }
+
+  // Each record is replayed on the table that the one before it left, and nothing else changes it.
+  claim before Inventory.replay(table, _) { is_as_replayed(table, old inventory) }
+  claim is_as_replayed(inventory, old inventory)
 
   var reader = file.reader(), line_number = 1
   loop {
     invariant reader.name == file.name and reader.end == system.no_limit
     invariant Inventory.replay.calls.size == line_number - 1
       and Inventory.replay never returned false
+    invariant is_as_replayed(inventory, old inventory)
     invariant every contents: List<u8> {
       if io.holds(file.name, contents) { starts_line(contents, reader.position(), line_number) }
     }
@@ -168,6 +181,15 @@ fn replay_log(file: io.File, edit inventory: Inventory) -> Int {
   }
 
   end
+}
+
+// True if the table is as the latest replay left it, or before any, as it began.
+spec fn is_as_replayed(table: Inventory, start: Inventory) -> Bool {
+  if Inventory.replay called {
+    last Inventory.replay(left, _) returned _ and identical(table, left)
+  } else {
+    identical(table, start)
+  }
 }
 
 // True if the log's complete line with this number, counting from 1, is `line` and an LF.
@@ -309,7 +331,8 @@ pub fn Store.compact(edit self) {
   }
 
   claim if succeeds {
-    io.Folder.open_appender returned _ and @log is not none
+    @log is some(log)
+      and any io.Folder.open_appender(_, _) returned opened { identical(log.appender, opened) }
   } else {
     @log is none
   }
