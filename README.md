@@ -27,7 +27,7 @@ fn main() {
 }
 ```
 
-A call fails with a `Refusal` or an `io.Error`, and `open` with `Damaged` or an `io.Error`. The step function is `Inventory.step`, in src/inventory.stet, and uses no files.
+A call fails with a `Refusal` or an `io.Error`, and `open` with `Damaged` or an `io.Error`. After an `io.Error` the store is closed, so open a new one. The step function is `Inventory.step`, in src/inventory.stet, and uses no files.
 
 ## What's proved
 **The table in memory** (src/promises.stet)
@@ -35,7 +35,7 @@ A call fails with a `Refusal` or an `io.Error`, and `open` with `Damaged` or an 
 - Step accepts a well-formed put within the field limit exactly when its tag exists or there are fewer than 1,000,000 assets. A refusal changes nothing (P2).
 - A refused put, del, get or find gives the first reason that applies: `malformed`, `long`, and then `missing` or `full`.
 - Each new label gets exactly R2's identifier, never a live one, and an existing label keeps its own (P3).
-- Step always answers, given enough memory, so identifiers never run out.
+- Step always answers, given enough memory, so identifiers never run out. The table remembers a free identifier at most once, however often it's reused.
 - After a put, get returns its labels, and after a del the asset is gone. Neither changes what another asset reads back. Find returns a label's identifier and true count.
 - List gives every symbol once, by ascending identifier, with its label and its true count.
 - Replay accepts a decoded record exactly when R6 allows it, and then stores the identifiers that it has.
@@ -46,21 +46,21 @@ A call fails with a `Refusal` or an `io.Error`, and `open` with `Damaged` or an 
 
 **The store** (src/store.stet)
 - An open store gives the table's answers. A put or a del succeeds only after it has appended the line of that change, and nothing else, and then synced (R3). It writes the LF only once every earlier 512-byte sector of the line is synced. A refusal writes nothing, and a failed write or sync closes the store.
-- Opening replays the complete lines of labels.log in order, from an empty table. It cuts only what follows the last LF, and only once every line is accepted. `damaged line N` means that line N is the first that breaks R6, and then nothing is cut (R4 to R6).
-- Compact encodes one valid record for each asset, in bytewise tag order, and leaves the table alone. It renames labels.tmp over the log only once all of them are encoded and that file is synced (R7).
+- Opening takes the folder's lock, and then replays the complete lines of labels.log in order, from an empty table. It cuts only what follows the last LF, and only once every line is accepted. `damaged line N` means that line N is the first that breaks R6, and then nothing is cut (R4 to R6).
+- Compact encodes one valid record for each asset, in bytewise tag order, and leaves the table alone. It renames labels.tmp over the log only once all of them are encoded and that file is synced (R7). Later changes go to the new log.
 
 **Reopening and compacting** (src/reopening.stet)
 - Replaying the record of a change has the same effect as the change. Replaying the records that compact encodes gives the same assets and symbols, and none is rejected.
 - Two tables with the same assets and symbols give the same answers, and are still the same after any change.
 
-**Where the proofs stop.** Each is about one call, and none is about a crash. They end at the calls of Stet's `io` library, and suppose that nothing else changes the log while it's read. No claim joins them across runs, by saying that opening gives back the table that the last run had. So the steps of P5 are proved, but P5 as a whole is only tested.
+**Where the proofs stop.** Each is about one call, and none is about a crash. They end at the calls of Stet's `io` library, and suppose that nothing else changes the log while it's read. No claim joins them across runs, by saying that opening gives back the table that the last run had. So the steps of P5 are proved, but P5 as a whole is only tested. Those steps are claims on small functions that make the real calls, so they only mean something as long as those functions do.
 
 ## What's only tested
 - A kill, also during compact or recovery, keeps every answered change, and the one under way wholly or not at all (P4). So does a power cut or a disk failure, with one exception that NOTES.md explains. If a record's sync fails and it isn't cut off, which takes a kill or a second failure too, the log needs `compact`. The tests show that the log is safe again after that.
 - Reopening and compacting never change later answers (P5). The driver is compared with a plain model.
 - That the lines which compact encodes reach labels.tmp, and that opening and compacting succeed on a disk that works.
-- The driver: splitting its input, refusing an unknown operation or a wrong field count, printing answers, and exit codes.
-- Two drivers on one folder take turns.
+- The driver: splitting its input, shortening a huge line (it's proved only that shortening one field keeps its verdict), refusing an unknown operation or a wrong field count, printing answers, and exit codes.
+- Two drivers on one folder take turns. A store that has failed lets go of its folder, and one whose folder is moved keeps to it.
 
 ## Size
 test/large.py runs a full table of 1,000,000 assets and 3,000,000 labels. Recovering it takes about a second with short fields. With 255 bytes in every field, it takes about 4 seconds and 2.2 GB. The log and standard input are read in pieces, so a line of any length takes little memory.
