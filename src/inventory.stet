@@ -156,7 +156,8 @@ fn acquire(edit symbols: Symbols, labels: Labels) -> Ids {
 }
 
 fn acquire_as(edit symbols: Symbols, labels: Labels, ids: Ids) {
-  proved require can_pair(symbols, labels, ids) and labels.are_valid()
+  proved require symbols.total() <= 3 * max_assets and labels.are_valid()
+  proved require can_pair(symbols, labels, ids)
   claim has_gained_all(old symbols, symbols, ids, labels)
 
   symbols.acquire_as(ids.host, labels.host)

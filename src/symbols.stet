@@ -79,7 +79,8 @@ pub fn Symbols.acquire(edit self, label: [u8]) -> Id {
 
 // Counts one more use of the label, under an identifier that the caller has chosen.
 pub fn Symbols.acquire_as(edit self, id: Id, label: [u8]) {
-  proved require @can_pair(id, label) and fields.is_valid(label)
+  proved require @total() < 999_999_999 and @can_pair(id, label) and fields.is_valid(label)
+  claim never panics
   claim has_gained(old self, self, id, label)
 
   if edit @by_id.get(id) is some(entry) {
