@@ -147,14 +147,8 @@ fn replay_log(file: io.File, edit inventory: Inventory) -> Int {
 
   // What's left is a torn write, unless it's a line too long to be a record. Neither is held whole.
   end = reader.position()
-  prove every contents: List<u8> {
-    if io.holds(file.name, contents) {
-      not contents[end..min(end + records.max_line_bytes, contents.size)].has('\n')
-    }
-  }
 
   while reader.fill(1) > 0 {
-    invariant reader.name == file.name and reader.end == system.no_limit
     invariant every contents: List<u8> {
       if io.holds(file.name, contents) {
         end <= reader.position() <= contents.size and not contents[end..reader.position()].has('\n')

@@ -15,7 +15,6 @@ pub proof fn fits_a_line(record: Record) {
   require record.is_valid()
   claim line_of(record).size < max_line_bytes and not line_of(record).has('\n')
 
-  parts_are_plain(record)
   if record is :put(_, _, ids) {
     id_is_short(ids.host)
     id_is_short(ids.model)
