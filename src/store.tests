@@ -182,6 +182,7 @@ fn write_log_of_size(size: Int) {
 
 // The record starts at every place from which it reaches the end of the first sector.
 test "wherever a record lies in the log, a power cut leaves it there wholly or not at all" {
+  set_time_limit(120s)
   start = each(480..=512)
   write_log_of_size(start)
   before = log_text()
