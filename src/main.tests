@@ -87,6 +87,37 @@ test "recovery cuts a torn write, and ignores labels.tmp" with scenarios {
   )
 }
 
+test "puts, dels and earlier compacts don't make compact refuse" with scenarios {
+  with_driver(() => {
+    expect answers(
+      "compact\ncompact\nput|a|x|y|z\ncompact\nput|b|x|y|w\ndel|a\ncompact\ncompact\nlist\n"
+    ) == "ok\nok\nok 1 2 3\nok\nok 1 2 4\nok\nok\nok\n1|1|x\n2|1|y\n4|1|w\nend\n"
+    expect answers("compact\nget|a\nput|c|n|y|w\ncompact\nget|b\n")
+      == "ok\nerror missing\nok 3 2 4\nok\nx|y|w\n"
+  })
+}
+
+const own_log = "40cb0720 put|a|1|x|2|y|3|z\n"
+const backup = "4aed0762 put|k1|1|h1|2|m|3|l\n4b280767 put|k2|4|h2|2|m|3|l\n"
+const backup_list = "1|1|h1\n2|2|m\n3|2|l\n4|1|h2\nend\n"
+
+test "cutting off a torn write doesn't make compact refuse" with scenarios {
+  with_driver([("db/labels.log", "{backup}0882024e del|k1"), ("db/labels.tmp", own_log)], () => {
+    expect answers("compact\nlist\n") == "ok\n{backup_list}"
+    expect answers("del|k1\ndel|k2\ndel|k2\ncompact\ncompact\nlist\nput|a|x|x|x\ncompact\nfind|x\n")
+      == "ok\nok\nerror missing\nok\nok\nend\nok 1 1 1\nok\n1|3|x\n"
+  })
+}
+
+test "a record that spans sectors, or a refused put, doesn't make compact refuse" with scenarios {
+  (h, m, n) = ("h".repeat(255), "m".repeat(255), "n".repeat(255))
+  with_driver(() => {
+    expect answers(
+      "put|a|{h}|{m}|HQ\ncompact\nput|b|{h}|{n}|HQ\nput|c|{h}h|m|HQ\ncompact\nfind|HQ\n"
+    ) == "ok 1 2 3\nok\nok 1 4 3\nerror long\nok\n3|2|HQ\n"
+  })
+}
+
 test "a damaged line stops the driver" with scenarios {
   log = "404506fc put|a|7|h|7|h|7|h\n404506fc put|b|7|h|7|h|7|h\n"
   with_driver([("db/labels.log", log), ("db/labels.tmp", "junk\n")], () => {
