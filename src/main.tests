@@ -1,8 +1,9 @@
 // These tests run the real main on a simulated machine.
+import io
 import random
 import server/scenarios {
-  CommandResult, DiskFault, becomes_true, check_concurrent, main_host, power_loss, read_file,
-  run_command, set_disk_fault, start_command,
+  CommandResult, DiskFault, HostProcess, becomes_true, check_concurrent, main_host, power_loss,
+  read_file, run_command, set_disk_fault, start_command,
 }
 import system { FakeDisk, FakeStdin, FakeStdout }
 import tasks
@@ -314,6 +315,73 @@ test "two drivers on one folder act as if one ran after the other" with scenario
       second_input: "put|b|z|z|y\ncompact\nlist\n",
     )
   )
+}
+
+// Starts the driver on an empty folder, and leaves it running once it has written `own_log`.
+fn start_with_asset() -> HostProcess {
+  driver = start_command("db")
+  driver.type_text("put|a|x|y|z\n")
+  expect becomes_true(1s, () => driver.stdout() == "ok 1 2 3\n")
+  driver
+}
+
+// Sends a running driver the rest of its input, and returns what it did from then on.
+fn finish(driver: HostProcess, input: Str) -> CommandResult {
+  earlier = driver.stdout().size
+  driver.type_text(input)
+  driver.close_input()
+  exit_code = driver.wait_for_exit(1m) else panic("the driver didn't exit")
+  CommandResult { exit_code, stdout: driver.stdout()[earlier..], stderr: driver.stderr() }
+}
+
+// What another program may do to labels.log.
+type Restore = move_over(Text) | copy_over(Text)
+
+fn Restore.perform(self) {
+  main_host().run_function(() => match self {
+    :move_over(log) => {
+      io.save("db/backup", log)
+      io.rename("db/backup", "db/labels.log")
+    }
+    :copy_over(log) => {
+      file = io.open_to_write("db/labels.log")
+      file.resize(0)
+      file.add(log)
+    }
+  })
+}
+
+const same_size_log = "40600709 put|b|1|p|2|q|3|r\n"
+
+const refused = CommandResult {
+  exit_code: 1,
+  stderr: "storage: \"db/labels.log\": it has changed since it was read\n",
+}
+
+test "compact leaves a restored log alone, and the next start recovers from it" with scenarios {
+  (restore, question, answer) = each(
+    (Restore.move_over(backup), "list", backup_list),
+    (Restore.copy_over(backup), "list", backup_list),
+    (Restore.move_over(same_size_log), "get|b", "p|q|r\n"),
+    (Restore.copy_over(""), "list", "end\n"),
+  )
+  with_driver(() => {
+    driver = start_with_asset()
+    restore.perform()
+    restored = read_file("db/labels.log")
+    expect finish(driver, "compact\n") == refused
+    expect read_file("db/labels.log") == restored
+    expect answers(question) == answer
+  })
+}
+
+test "compact writes a removed log anew" with scenarios {
+  with_driver(() => {
+    driver = start_with_asset()
+    scenarios.remove_file("db/labels.log")
+    expect finish(driver, "compact\nput|b|x|y|w\n") == CommandResult { stdout: "ok\nok 1 2 4\n" }
+    expect answers("get|a\n") == "x|y|z\n"
+  })
 }
 
 // Runs the driver with 1 MB of memory, and returns what it printed.

@@ -241,6 +241,25 @@ test "a log that's a link to labels.tmp isn't lost by a compact that fails" {
   expect log_text() == first_line
 }
 
+test "a compact that finds the log added to closes the store" {
+  write_log(first_line)
+  var store = Store.open("db")
+  io.open_to_write("db/labels.log").add("40410702 put|b|1|n|7|h|2|r\n")
+  expect store.compact() fails io.Error { reason: :changed, .. }
+  expect store.get("a") fails io.Error { reason: :closed, .. }
+  store = Store.open("db")
+  expect store.get("b") == labels("n", "h", "r")
+}
+
+test "compact doesn't remove a labels.tmp that the log has been replaced by a link to" {
+  var store = Store.open("db")
+  Fs.write_file("db/labels.tmp", first_line)
+  io.remove("db/labels.log")
+  file_details.make_symlink("labels.tmp", "db/labels.log")
+  expect store.compact() fails io.Error { .. }
+  expect log_text() == first_line
+}
+
 test "a store that has failed can be replaced by a new one" {
   write_log(first_line)
   var store = Store.open("db")
