@@ -1,6 +1,7 @@
 // These tests run the real main on a simulated machine.
 import io
 import random
+import sim
 import server/scenarios {
   CommandResult, DiskFault, HostProcess, becomes_true, check_concurrent, main_host, power_loss,
   read_file, run_command, set_disk_fault, start_command,
@@ -335,7 +336,7 @@ fn finish(driver: HostProcess, input: Str) -> CommandResult {
 }
 
 // What another program may do to labels.log.
-type Restore = move_over(Text) | copy_over(Text)
+type Restore = move_over(Text) | copy_over(Text) | add(Text)
 
 fn Restore.perform(self) {
   main_host().run_function(() => match self {
@@ -348,6 +349,7 @@ fn Restore.perform(self) {
       file.resize(0)
       file.add(log)
     }
+    :add(line) => io.open_to_write("db/labels.log").add(line)
   })
 }
 
@@ -373,6 +375,53 @@ test "compact leaves a restored log alone, and the next start recovers from it" 
     expect read_file("db/labels.log") == restored
     expect answers(question) == answer
   })
+}
+
+// The log is restored before each file operation in turn. Only one of each compact's, its rename,
+// may lose it. The second compact shows whether the first has taken the restored log for its own.
+test "whenever the log is restored, it's kept, unless that's just before a rename" with scenarios {
+  restore = each(
+    Restore.move_over(backup),
+    Restore.move_over(same_size_log),
+    Restore.move_over(own_log),
+    Restore.copy_over(backup),
+    Restore.copy_over(""),
+    Restore.add("062a0213 del|a\n"),
+  )
+  with_driver(() => {
+    var outcomes = List<CommandResult?>()  // It's none if the restored log was lost.
+    while restore_during_compacts(restore, outcomes.size + 1) is some((result, is_kept)) {
+      outcomes.push(if is_kept { result } else { none })
+    }
+
+    expect outcomes.count(outcome => outcome is none) == 2
+    outcomes.dedup()
+    second_refused = CommandResult { ..refused, stdout: "ok\n" }
+    finished = CommandResult { stdout: "ok\nok\n" }
+    expect outcomes == [refused, none, refused, second_refused, none, second_refused, finished]
+  })
+}
+
+// Restores the log just before this file operation of two compacts, if they have that many. Returns
+// what the driver did, and whether the restored log is still there.
+fn restore_during_compacts(restore: Restore, operation: Int) -> (CommandResult, Bool)? {
+  scenarios.remove_file("db/labels.log")
+  driver = start_with_asset()
+  (result, restored) = sim.pause_at_file_operation(
+    operation,
+    1m,
+    () => finish(driver, "compact\ncompact\n"),
+    _ => {
+      restore.perform()
+      log_on_disk()
+    },
+  )
+  (result, log_on_disk() == try restored)
+}
+
+// Which file the log is, and what it holds.
+fn log_on_disk() -> (Int?, Text?) {
+  (main_host().run_function(() => io.stat("db/labels.log"))?.inode, read_file("db/labels.log"))
 }
 
 test "compact writes a removed log anew" with scenarios {

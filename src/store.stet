@@ -319,6 +319,20 @@ pub fn Store.compact(edit self) {
       and records.encode.calls.size == assets.size
   }
 
+  // The harm to rule out: a log that someone else has put in place, cut or added to is overwritten.
+  claim before io.Folder.remove(_, _, _) { old @log is some(log) and was_unchanged(log.appender) }
+  claim before io.Folder.rename(_, _, _, _, _) {
+    old @log is some(log)
+      and after io.Folder.stage_with(_, _, _, _, _, _) returned _ { was_unchanged(log.appender) }
+  }
+
+  // Nor is such a log taken for the new one, which the next compact could then overwrite.
+  claim if succeeds {
+    @log is some(log) and any io.Folder.stat(_, name) returned some(draft) {
+      name == "labels.tmp" and describes(draft, log.appender)
+    }
+  }
+
   // Later changes go to the new log, or else the store is closed.
   claim before io.Folder.open_appender(_, name) {
     name == "labels.log" and io.Folder.rename returned _
@@ -342,6 +356,20 @@ pub fn Store.compact(edit self) {
   @folder.rename(draft_name, log_name)  // This syncs the folder too.
   log.appender = @folder.open_appender(log_name)
   @log = log
+}
+
+// True if the latest look in the folder was at labels.log, and found this log or nothing.
+spec fn was_unchanged(log: io.Appender) -> Bool {
+  last io.Folder.stat(_, name) returned found
+    and name == "labels.log"
+    and if found is some(seen) { describes(seen, log) }
+}
+
+// True if what was seen is the file that this log has open, with the length that the store knows.
+spec fn describes(seen: io.Stat, log: io.Appender) -> Bool {
+  seen.size == log.size and any io.File.stat(file) returned opened {
+    identical(file, log.file) and (seen.device, seen.inode) == (opened.device, opened.inode)
+  }
 }
 
 fn Store.append(edit self, record: Record) {
