@@ -286,7 +286,9 @@ pub fn Store.list(self) -> List<Symbol> {
   @inventory.list()
 }
 
-// Replaces the log with one record for each asset. Identifiers stay as they are.
+// Replaces the log with one record for each asset. Identifiers stay as they are. It fails with
+// `changed` if something else has replaced the log or changed its length, and leaves that file
+// alone.
 pub fn Store.compact(edit self) {
   spec assets = (old @inventory).assets_by_tag()
   claim identical(@inventory, old @inventory)
@@ -301,22 +303,28 @@ pub fn Store.compact(edit self) {
 
   // The harm to rule out: the only copy of the data is touched before a whole new one is synced.
   claim never uses files except [
+    files.read,
     io.Folder.remove,
     io.Folder.stage_with,
     io.Folder.rename,
     io.Folder.open_appender,
+    io.Folder.sync,
   ]
   claim before io.Folder.remove(_, name, _) { name == "labels.tmp" }
   claim before io.Folder.stage_with(_, _, at, _, is_synced, _) {
     at == "labels.tmp" and is_synced and not io.Folder.stage_with called
   }
 
-  claim before io.Folder.rename(_, from, to, is_synced, _) {
+  claim before io.Folder.rename(_, from, to, _, _) {
     from == "labels.tmp"
       and to == "labels.log"
-      and is_synced
       and io.Folder.stage_with returned _
       and records.encode.calls.size == assets.size
+  }
+
+  claim if succeeds {
+    io.Folder.rename returned _
+      and after io.Folder.rename(_, _, _, _, _) returned _ { io.Folder.sync(path: "") returned _ }
   }
 
   // The harm to rule out: a log that someone else has put in place, cut or added to is overwritten.
@@ -347,15 +355,34 @@ pub fn Store.compact(edit self) {
 
   // The open log is about to be the wrong file, so a failure from here on closes the store.
   var log = @log.take() else fail @closed()
+  check_unchanged(@folder, log.appender)  // Someone may have put a link to labels.tmp there.
   @folder.remove(draft_name, durable: false)
   @folder.stage_with(
     log_name,
     at: draft_name,
     add => @inventory.each_record(record => add(records.encode(record))),
   )
-  @folder.rename(draft_name, log_name)  // This syncs the folder too.
+  draft = @folder.stat(draft_name) else fail @folder.error(draft_name, :missing)
+
+  // A durable rename would first sync the draft again, and a restore could come in that time.
+  check_unchanged(@folder, log.appender)
+  @folder.rename(draft_name, log_name, durable: false)
+
+  // The log is opened by its name, which another file may have taken since the rename.
   log.appender = @folder.open_appender(log_name)
+  if not draft.is_same_file(log.appender.file.stat()) or draft.size != log.appender.size {
+    fail @folder.error(log_name, :changed)
+  }
+
+  @folder.sync()
   @log = log
+}
+
+// Fails if something else has replaced the log or changed its length. It may have been removed.
+fn check_unchanged(folder: io.Folder, log: io.Appender) {
+  own = log.file.stat()
+  found = folder.stat(log_name) else return
+  if not found.is_same_file(own) or found.size != log.size { fail folder.error(log_name, :changed) }
 }
 
 // True if the latest look in the folder was at labels.log, and found this log or nothing.
