@@ -260,6 +260,16 @@ test "compact doesn't remove a labels.tmp that the log has been replaced by a li
   expect log_text() == first_line
 }
 
+test "a log that has been made read-only is compacted, and stays read-only" {
+  write_log(first_line.repeat(3))
+  var store = Store.open("db")
+  file_details.chmod("db/labels.log", 0o444)
+  store.compact()
+  store.del("a")
+  expect log_text() == "{first_line}062a0213 del|a\n"
+  expect file_details.metadata("db/labels.log", follow: false)?.mode == 0o444
+}
+
 test "a store that has failed can be replaced by a new one" {
   write_log(first_line)
   var store = Store.open("db")
