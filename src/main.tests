@@ -1,4 +1,5 @@
 // These tests run the real main on a simulated machine.
+import file_details
 import io
 import random
 import sim
@@ -422,6 +423,52 @@ fn restore_during_compacts(restore: Restore, operation: Int) -> (CommandResult, 
 // Which file the log is, and what it holds.
 fn log_on_disk() -> (Int?, Text?) {
   (main_host().run_function(() => io.stat("db/labels.log"))?.inode, read_file("db/labels.log"))
+}
+
+// What a backup tool may do to labels.log, without changing what it holds.
+type Visit = read_all | hard_link | chmod(Int)
+
+fn Visit.perform(self) {
+  main_host().run_function(() => match self {
+    :read_all => _ = io.read("db/labels.log")
+    :hard_link => {
+      io.remove("db/backup")
+      file_details.make_hard_link("db/labels.log", "db/backup")
+    }
+    :chmod(mode) => file_details.chmod("db/labels.log", mode)
+  })
+}
+
+// The visit comes before each file operation in turn. The modes give the owner each mix of reading
+// and writing.
+test "whenever the log is read, linked to or given other permissions, compact works"
+    with scenarios {
+  visit = each(
+    Visit.read_all,
+    Visit.hard_link,
+    Visit.chmod(0o600),
+    Visit.chmod(0o444),
+    Visit.chmod(0o200),
+    Visit.chmod(0),
+  )
+  with_driver(() => {
+    var operation = 1
+    loop {
+      scenarios.remove_file("db/labels.log")
+      driver = start_with_asset()
+      (result, visited) = sim.pause_at_file_operation(
+        operation,
+        1m,
+        () => finish(driver, "compact\nput|b|x|y|w\ncompact\n"),
+        _ => visit.perform(),
+      )
+      expect result == CommandResult { stdout: "ok\nok 1 2 4\nok\n" }
+      Visit.chmod(0o644).perform()
+      expect answers("get|a\nget|b\n") == "x|y|z\nx|y|w\n"
+      if visited is none { break }
+      operation += 1
+    }
+  })
 }
 
 test "compact writes a removed log anew" with scenarios {
