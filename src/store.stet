@@ -1,6 +1,7 @@
 // The library: an inventory that's kept in a data folder.
 part proofs/recovery
 
+import file_details
 import io
 import system
 import ./inventory {
@@ -309,6 +310,7 @@ pub fn Store.compact(edit self) {
     io.Folder.rename,
     io.Folder.open_appender,
     io.Folder.sync,
+    file_details.set_metadata,
   ]
   claim before io.Folder.remove(_, name, _) { name == "labels.tmp" }
   claim before io.Folder.stage_with(_, _, at, _, is_synced, _) {
@@ -369,7 +371,10 @@ pub fn Store.compact(edit self) {
   @folder.rename(draft_name, log_name, durable: false)
 
   // The log is opened by its name, which another file may have taken since the rename.
-  log.appender = @folder.open_appender(log_name)
+  log.appender = @folder.open_appender(log_name) catch io.Error { reason: :denied, .. } {
+    open_despite_permissions(@folder, draft)
+  }
+
   if not draft.is_same_file(log.appender.file.stat()) or draft.size != log.appender.size {
     fail @folder.error(log_name, :changed)
   }
@@ -383,6 +388,20 @@ fn check_unchanged(folder: io.Folder, log: io.Appender) {
   own = log.file.stat()
   found = folder.stat(log_name) else return
   if not found.is_same_file(own) or found.size != log.size { fail folder.error(log_name, :changed) }
+}
+
+// The new log has the old one's permissions, which may have been taken away while that was open.
+// Its owner gets to read and write it for just as long as it takes to open it.
+fn open_despite_permissions(folder: io.Folder, draft: io.Stat) -> io.Appender {
+  found = file_details.metadata_in(folder, log_name) else fail folder.error(log_name, :missing)
+  if (found.device, found.inode) != (draft.device, draft.inode) {
+    fail folder.error(log_name, :changed)
+  }
+
+  file_details.set_metadata(folder, log_name, mode: found.mode | 0o600)
+  log = folder.open_appender(log_name)
+  file_details.set_metadata(log.file, mode: found.mode)
+  log
 }
 
 // True if the latest look in the folder was at labels.log, and found this log or nothing.

@@ -260,14 +260,15 @@ test "compact doesn't remove a labels.tmp that the log has been replaced by a li
   expect log_text() == first_line
 }
 
-test "a log that has been made read-only is compacted, and stays read-only" {
+test "a log that its owner may no longer write or read is compacted, and keeps its permissions" {
   write_log(first_line.repeat(3))
   var store = Store.open("db")
-  file_details.chmod("db/labels.log", 0o444)
+  mode = each(0o444, 0o240, 0)
+  file_details.chmod("db/labels.log", mode)
   store.compact()
   store.del("a")
-  expect log_text() == "{first_line}062a0213 del|a\n"
-  expect file_details.metadata("db/labels.log", follow: false)?.mode == 0o444
+  expect file_details.metadata("db/labels.log", follow: false)?.mode == mode
+  expect Fs.files["db/labels.log"] == "{first_line}062a0213 del|a\n".bytes
 }
 
 test "a store that has failed can be replaced by a new one" {
