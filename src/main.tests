@@ -420,6 +420,53 @@ fn restore_during_compacts(restore: Restore, operation: Int) -> (CommandResult, 
   (result, log_on_disk() == try restored)
 }
 
+// Besides compact's rename, the start's cut of a torn write may spoil a copy that comes just
+// before.
+test "compact keeps a log that's restored during the start" with scenarios {
+  (restore, instants) = each((Restore.move_over(backup), 1), (Restore.copy_over(backup), 2))
+  with_driver(() => {
+    var lists = List<Text>()
+    loop {
+      scenarios.write_file("db/labels.log", "{own_log}062a0213 del")
+      (_, restored) = sim.pause_at_file_operation(
+        lists.size + 1,
+        1m,
+        () => run_command("db", input: "compact\n"),
+        _ => restore.perform(),
+      )
+      if restored is none { break }
+      lists.push(answers("list\n"))
+    }
+
+    expect lists.count(list => list != backup_list) == instants
+  })
+}
+
+test "compact writes a log anew that's removed at any time before its rename" with scenarios {
+  with_driver(() => {
+    var operation = 1
+    loop {
+      driver = start_with_asset()
+      old_log = log_on_disk()
+      (result, removed) = sim.pause_at_file_operation(
+        operation,
+        1m,
+        () => finish(driver, "compact\n"),
+        _ => {
+          found = log_on_disk()
+          scenarios.remove_file("db/labels.log")
+          found
+        },
+      )
+      if removed != old_log { break }
+      expect result == CommandResult { stdout: "ok\n" } and read_file("db/labels.log") == own_log
+      operation += 1
+    }
+
+    expect operation > 10  // It takes more than that to write labels.tmp.
+  })
+}
+
 // Which file the log is, and what it holds.
 fn log_on_disk() -> (Int?, Text?) {
   (main_host().run_function(() => io.stat("db/labels.log"))?.inode, read_file("db/labels.log"))
