@@ -13,7 +13,16 @@ A library that stores the hostnames, models and locations of an inventory's asse
     3|2|z
     end
 
+## Restoring a backup
+**Stop the driver before you restore `labels.log`.** If you don't, the next put, del or compact stops with `storage` and leaves the restored log alone, and the next start recovers from it. That check has limits:
+- Compact looks at which file the log is and how long it is, and doesn't read it. So it misses an overwrite in place that keeps the length.
+- It misses a change in the instant before its rename. In the same way, a copy over the log can be spoiled if it comes in the instant before a put or a del writes, or before the start cuts off a torn write.
+
+If the log has been removed, compact writes it anew from the table. But if that happens in the instant after its rename, it stops with `storage`, and the log is empty or absent. Reading the log, changing its permissions or making a hard link to it does no harm to a running driver.
+
 ## The library
+The library is for this project's modules, and isn't a package. Other tools run the driver.
+
 `Store`, in src/store.stet, has `put`, `del`, `get`, `find`, `list` and `compact`. From a module in src/:
 
 ```stet
@@ -47,7 +56,8 @@ A call fails with a `Refusal` or an `io.Error`, and `open` with `Damaged` or an 
 **The store** (src/store.stet)
 - An open store gives the table's answers. A put or a del succeeds only after it has appended the line of that change, and nothing else, and then synced (R3). It writes the LF only once every earlier 512-byte sector of the line is synced. A refusal writes nothing, and a failed write or sync closes the store.
 - Opening takes the folder's lock, and then replays the complete lines of labels.log in order, from an empty table. It cuts only what follows the last LF, and only once every line is accepted. `damaged line N` means that line N is the first that breaks R6, and then nothing is cut (R4 to R6).
-- Compact encodes one valid record for each asset, in bytewise tag order, and leaves the table alone. It renames labels.tmp over the log only once all of them are encoded and that file is synced (R7). Later changes go to the new log.
+- Compact encodes one valid record for each asset, in bytewise tag order, and leaves the table alone. It renames labels.tmp over the log only once all of them are encoded and that file is synced, and succeeds only after it has then synced the folder (R7). Later changes go to the new log.
+- Compact renames only if its last look at labels.log, taken after it wrote labels.tmp, found nothing, or the file that the store has open with the length that the store left (R8). It succeeds only if the log that it then opens is the file that it saw as labels.tmp, with the same length.
 
 **Reopening and compacting** (src/reopening.stet)
 - Replaying the record of a change has the same effect as the change. Replaying the records that compact encodes gives the same assets and symbols, and none is rejected.
@@ -58,7 +68,8 @@ A call fails with a `Refusal` or an `io.Error`, and `open` with `Damaged` or an 
 ## What's only tested
 - A kill, also during compact or recovery, keeps every answered change, and the one under way wholly or not at all (P4). So does a power cut or a disk failure, with one exception that NOTES.md explains. If a record's sync fails and it isn't cut off, which takes a kill or a second failure too, the log needs `compact`. The tests show that the log is safe again after that.
 - Reopening and compacting never change later answers (P5). The driver is compared with a plain model.
-- That the lines which compact encodes reach labels.tmp, and that opening and compacting succeed on a disk that works.
+- That the lines which compact encodes reach labels.tmp, and that opening and compacting succeed on a disk that works, also after the log was read, linked to, given other permissions or removed.
+- That a restored log stays as it was, whichever of compact's file operations the restore comes before, except the rename itself.
 - The driver: splitting its input, shortening a huge line (it's proved only that shortening one field keeps its verdict), refusing an unknown operation or a wrong field count, printing answers, and exit codes.
 - Two drivers on one folder take turns. A store that has failed lets go of its folder, and one whose folder is moved keeps to it.
 
