@@ -1,6 +1,19 @@
-// What a tag or a label may hold.
+// An asset's fields, and what a tag or a label may hold.
 
 pub const max_bytes = 255
+
+pub type Field = host | model | location
+
+pub fn Field.parse(word: [u8]) -> Field? {
+  claim every field: Field { (result == field) == (word == field.name) }
+
+  match word {
+    "host" => :host
+    "model" => :model
+    "location" => :location
+    else => none
+  }
+}
 
 pub spec fn is_well_formed(field: [u8]) -> Bool {
   field.size > 0 and every byte in field { byte >= 32 and byte != 127 and byte != '|' }

@@ -1,7 +1,7 @@
 // The assets and their symbols, in memory, and the step function that changes them.
 part promises, reopening, proofs/tables
 
-import ./fields
+import ./fields { Field }
 import ./symbols { Id, Symbol, Symbols, keeps_labels }
 
 const max_assets = 1_000_000
@@ -9,6 +9,11 @@ const max_assets = 1_000_000
 // An asset's three fields, as labels and as identifiers.
 pub data Labels { host: [u8], model: [u8], location: [u8] }
 pub data Ids { host: Id, model: Id, location: Id }
+
+pub data Asset { tag: [u8], labels: Labels }
+
+// The fields that name a label. If `field` is given, only that one of each asset counts.
+pub data Selector { label: [u8], field: Field? = none }
 
 pub type Change = put(tag: [u8], labels: Labels) | del(tag: [u8])
 pub type Refusal = malformed | long | missing | full
@@ -256,28 +261,68 @@ pub fn Inventory.list(self) -> List<Symbol> {
   @symbols.list()
 }
 
+// Returns the assets that have a selected field, or with no selector all, in bytewise tag order.
+pub fn Inventory.list_assets(self, selector: Selector? = none) -> List<Asset> {
+  from self
+  claim if succeeds { is_right_listing(self, selector, result) }
+  claim succeeds == (selector is none or selector is some(given) and can_select(self, given))
+  claim if fails reason {
+    selector is some(given) and reason == (first_fault([given.label]) else :missing)
+  }
+
+  var target: Target? = none
+  if selector is some(given) {
+    target = Target { id: @find(given.label).id, field: given.field }
+  }
+
+  found = @assets_by_tag(target)
+  if found.is_empty() and selector is not none { fail Refusal.missing }
+  found.map(((tag, ids)) => Asset { tag, labels: @labels_of(ids) })
+}
+
+// A selector whose label has been looked up, so that a pass over the assets only compares numbers.
+pub data Target { id: Id, field: Field? }
+
+fn Target.hits(self, field: Field, id: Id) -> Bool { id == @id and (@field else field) == field }
+
+fn Target.count_in(self, ids: Ids) -> Int {
+  Int(@hits(:host, ids.host)) + Int(@hits(:model, ids.model)) + Int(@hits(:location, ids.location))
+}
+
 // Passes `handle` one put for each asset, in bytewise tag order. Replaying those gives this state,
 // as `rebuild` claims.
 pub fn Inventory.each_record<E>(self, handle: fn(Record) fails E) {
   for (tag, ids) in @assets_by_tag() { handle(:put(tag, @labels_of(ids), ids)) }
 }
 
-// Returns every asset once, in bytewise tag order.
-pub fn Inventory.assets_by_tag(self) -> List<([u8], Ids)> {
-  claim result.size == @assets.size
-  claim every asset in result { @assets.get(asset.0) == asset.1 }
-  claim every tag, _ in @assets {
-    any asset in result { asset.0 == tag }
+// Returns every asset once, or just those that the target hits, in bytewise tag order.
+pub fn Inventory.assets_by_tag(self, target: Target? = none) -> List<([u8], Ids)> {
+  claim if target is none { result.size == @assets.size }
+  claim every asset in result {
+    @assets.get(asset.0) == asset.1 and is_wanted(asset.1, target)
+  }
+
+  claim every tag, ids in @assets {
+    if is_wanted(ids, target) {
+      any asset in result { asset.0 == tag }
+    }
   }
 
   claim every at in 1..result.size { result[at - 1].0 < result[at].0 }
 
   var assets = List<([u8], Ids)>()
-  for tag, ids in @assets { assets.push((tag[..], ids)) }
+  for tag, ids in @assets {
+    if is_wanted(ids, target) { assets.push((tag[..], ids)) }
+  }
+
   prove every i in 0..assets.size {
     every j in 0..i { assets[i].0 != assets[j].0 }
   }
 
   assets.sort_by(asset => asset.0)
   assets
+}
+
+fn is_wanted(ids: Ids, target: Target?) -> Bool {
+  if target is some(given) { given.count_in(ids) > 0 } else { true }
 }

@@ -9,7 +9,7 @@ import server/scenarios {
 }
 import system { FakeDisk, FakeStdin, FakeStdout }
 import tasks
-import ./model { Field, Model, Operation, Tag, Word }
+import ./model { Column, Field, Model, Operation, Tag, Word }
 
 fn with_driver(files: [(Str, [u8])] = [], scene: fn()) {
   scenarios.run(main, autostart: false, files: files, scene)
@@ -77,6 +77,42 @@ test "a field may have 255 bytes" with scenarios {
     expect answers("put|{most}|{most}|y|z\nput|a|x|{most}x|z\nput|{most}x|x||z\nfrob|{most}x\n")
       == "ok 1 2 3\nerror long\nerror malformed\nerror malformed\n"
     expect answers("get|{most}\n") == "{most}|y|z\n"
+  })
+}
+
+const site = "put|pc2|web2|t14|HQ\nput|pc10|web1|T14|HQ\nput|PC3|HQ|T14|Lab\nput|pc4|Lab|X1|Lab\n"
+
+test "assets lists those that name a label, each once, in bytewise tag order" with scenarios {
+  (pc3, pc10) = ("PC3|HQ|T14|Lab\n", "pc10|web1|T14|HQ\n")
+  (pc2, pc4) = ("pc2|web2|t14|HQ\n", "pc4|Lab|X1|Lab\n")
+  with_driver(() => {
+    expect answers("assets\n{site}") == "end\nok 1 2 3\nok 4 5 3\nok 3 5 6\nok 6 7 6\n"
+    log = read_file("db/labels.log")
+    expect answers("assets\n") == "{pc3}{pc10}{pc2}{pc4}end\n"
+    expect answers("assets|HQ\n") == "{pc3}{pc10}{pc2}end\n"
+    expect answers("assets|HQ|location\n") == "{pc10}{pc2}end\n"
+    expect answers("assets|Lab\n") == "{pc3}{pc4}end\n"
+    expect answers("assets|HQ|model\nassets|pc2\n") == "error missing\nerror missing\n"
+    expect read_file("db/labels.log") == log
+  })
+}
+
+test "assets gives the first refusal that applies, and no end" with scenarios {
+  long = "n".repeat(256)
+  cases: List<(Text, Text)> = [
+    ("assets|", "malformed"),
+    ("assets|x|", "malformed"),
+    ("assets||host", "malformed"),
+    ("assets|x|Host", "malformed"),
+    ("assets|x|host|model", "malformed"),
+    ("assets|x|{long}", "malformed"),
+    ("assets|{long}|tag", "malformed"),
+    ("assets|{long}|host", "long"),
+    ("assets|x|location", "missing"),
+  ]
+  with_driver(() => {
+    expect answers("put|a|x|x|y\n") == "ok 1 1 2\n"
+    for (line, reason) in cases { expect answers("{line}\n") == "error {reason}\n" }
   })
 }
 
@@ -151,7 +187,7 @@ test "each line is answered before the next one arrives" with scenarios {
   })
 }
 
-const read_all: List<Operation> = [:list, :get(:a), :get(:b), :get(:c), :get(:d)]
+const read_all: List<Operation> = [:list, :assets, :get(:a), :get(:b), :get(:c), :get(:d)]
 
 fn input_for(operations: [Operation]) -> Text {
   operations.map(operation => operation.line()).join("")
@@ -191,12 +227,15 @@ test "the driver agrees with the model through long runs" (seed: u32) with scena
 fn random_operation(edit rng: random.Rng) -> Operation {
   tag = Tag.all[rng.below(Tag.all.size)]
   words = List.filled_by(3, _ => Word.all[rng.below(Word.all.size)])
-  match rng.below(20) {
+  column = Column.all.get(rng.below(6))  // Half the time, there's none.
+  match rng.below(22) {
     0 => :compact
     1 => :get(tag)
     2 => :find(words[0])
     3 | 4 => :list
     5..=10 => :del(tag)
+    11 => :assets
+    12 => :assets_naming(words[0], column)
     else => :put(tag, words[0], words[1], words[2])
   }
 }
@@ -558,6 +597,9 @@ test "no kind of line needs more memory, or gets another answer, for being huge"
     ("put|a|x|y|z|~", "x", "malformed"),
     ("put|a|x|y|z~", "|", "malformed"),
     ("put|a|x|y|~", "x|", "malformed"),
+    ("assets|~|host", "x", "long"),
+    ("assets|x|~host", "x", "malformed"),
+    ("assets|x|host~", "x", "malformed"),
     ("list~", " ", "malformed"),
   )
   huge = line.replace("~", filler.repeat((2 << 20) / filler.size))

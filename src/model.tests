@@ -5,7 +5,17 @@
 pub type Tag = a | b | c | d
 pub type Word = p | q | r | s | t | u | v | w
 
-pub type Operation = put(Tag, Word, Word, Word) | del(Tag) | get(Tag) | find(Word) | list | compact
+pub type Column = host | model | location
+
+pub type Operation =
+  | put(Tag, Word, Word, Word)
+  | del(Tag)
+  | get(Tag)
+  | find(Word)
+  | list
+  | assets
+  | assets_naming(Word, Column?)
+  | compact
 
 pub fn Operation.line(self) -> Text {
   match self {
@@ -14,8 +24,14 @@ pub fn Operation.line(self) -> Text {
     :get(tag) => "get|{tag.name}\n"
     :find(word) => "find|{word.name}\n"
     :list => "list\n"
+    :assets => "assets\n"
+    :assets_naming(word, column) => "assets|{word.name}{suffix(column)}\n"
     :compact => "compact\n"
   }
+}
+
+fn suffix(column: Column?) -> Text {
+  if column is some(given) { "|{given.name}" } else { "" }
 }
 
 pub data Field { tag: Tag, id: Int, word: Word }
@@ -44,8 +60,29 @@ pub fn Model.answer(edit self, operation: Operation) -> Text {
       lines.dedup()
       "{lines.join("")}end\n"
     }
+    :assets => @asset_lines(@fields.map(field => field.tag))
+    :assets_naming(word, column) => {
+      tags = @places_of(word, column).map(at => @fields[at].tag)
+      if tags.is_empty() { "error missing\n" } else { @asset_lines(tags) }
+    }
     :compact => "ok\n"
   }
+}
+
+// The positions of the fields that name the word, in this column if there is one.
+fn Model.places_of(self, word: Word, column: Column?) -> List<Int> {
+  List.filled_by(@fields.size, at => at).filter(at => {
+    @fields[at].word == word and (column is none or column == Column.all[at % 3])
+  })
+}
+
+fn Model.asset_lines(self, tags: [Tag]) -> Text {
+  lines = Tag.all.filter(tag => tags.has(tag)).map(tag => {
+    words = @fields.filter(field => field.tag == tag).map(field => field.word.name)
+    "{tag.name}|{words.join("|")}\n"
+  })
+
+  "{lines.join("")}end\n"
 }
 
 fn Model.put(edit self, tag: Tag, words: [Word]) -> Text {

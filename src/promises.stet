@@ -52,6 +52,43 @@ spec fn is_right_list(inventory: Inventory, listed: [Symbol]) -> Bool {
     }
 }
 
+// R9: each asset that's asked for is there once, in bytewise tag order, with its labels. No other
+// is.
+spec fn is_right_listing(inventory: Inventory, selector: Selector?, listed: [Asset]) -> Bool {
+  (every at in 1..listed.size { listed[at - 1].tag < listed[at].tag })
+    and (every asset in listed {
+      inventory.assets.get(asset.tag) is some(ids)
+        and stand_for(inventory.symbols, ids, asset.labels)
+        and is_asked_for(inventory.symbols, ids, selector)
+    })
+    and every tag, ids in inventory.assets {
+      if is_asked_for(inventory.symbols, ids, selector) {
+        any asset in listed { asset.tag == tag }
+      }
+    }
+}
+
+spec fn is_asked_for(symbols: Symbols, ids: Ids, selector: Selector?) -> Bool {
+  if selector is some(given) { selected_in(symbols, ids, given) > 0 } else { true }
+}
+
+spec fn can_select(inventory: Inventory, selector: Selector) -> Bool {
+  fields.is_valid(selector.label)
+    and any _, ids in inventory.assets { selected_in(inventory.symbols, ids, selector) > 0 }
+}
+
+// How many of one asset's fields are selected.
+spec fn selected_in(symbols: Symbols, ids: Ids, selector: Selector) -> Int {
+  Int(is_selected(symbols, ids.host, :host, selector))
+    + Int(is_selected(symbols, ids.model, :model, selector))
+    + Int(is_selected(symbols, ids.location, :location, selector))
+}
+
+// True if a field that holds this identifier names the label, and isn't ruled out by FIELD.
+spec fn is_selected(symbols: Symbols, id: Id, field: Field, selector: Selector) -> Bool {
+  symbols.pairs(id, selector.label) and (selector.field is none or selector.field == field)
+}
+
 // True if the record is a put that gives one of the assets just what it has now.
 pub spec fn has_record(inventory: Inventory, record: Record) -> Bool {
   record is :put(tag, labels, ids)

@@ -1,7 +1,7 @@
 // The driver's lines: each one is a call of the store, and its answer.
 import io
-import ./fields
-import ./inventory { Labels, Refusal }
+import ./fields { Field }
+import ./inventory { Asset, Labels, Refusal, Selector }
 import ./store { Store }
 import ./symbols { Symbol }
 
@@ -63,12 +63,28 @@ fn perform(edit store: Store, line: [u8], print: fn([u8])) {
       for symbol in store.list() { print(symbol_line(symbol)) }
       print("end\n")
     }
+    ["assets"] => print_assets(store.assets(), print)
+    ["assets", label] => print_assets(store.assets(Selector { label }), print)
+    ["assets", label, field] => print_assets(store.assets(confined(label, field)), print)
     ["compact"] => {
       store.compact()
       print("ok\n")
     }
     else => fail Refusal.malformed
   }
+}
+
+fn confined(label: [u8], word: [u8]) -> Selector {
+  field = Field.parse(word) else fail Refusal.malformed
+  Selector { label, field }
+}
+
+fn print_assets(assets: [Asset], print: fn([u8])) {
+  for Asset { tag, labels } in assets {
+    print(concat([tag, "|", labels.host, "|", labels.model, "|", labels.location, "\n"]))
+  }
+
+  print("end\n")
 }
 
 fn symbol_line(symbol: Symbol) -> List<u8> {

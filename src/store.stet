@@ -5,7 +5,8 @@ import file_details
 import io
 import system
 import ./inventory {
-  Ids, Inventory, Labels, Record, Refusal, can_follow, has_record, is_right_del, is_right_put,
+  Asset, Ids, Inventory, Labels, Record, Refusal, Selector, can_follow, has_record, is_right_del,
+  is_right_put,
 }
 import ./records
 import ./symbols { Symbol }
@@ -285,6 +286,18 @@ pub fn Store.list(self) -> List<Symbol> {
 
   @check_open()
   @inventory.list()
+}
+
+// Returns the assets that have a selected field, or with no selector all, in bytewise tag order.
+pub fn Store.assets(self, selector: Selector? = none) -> List<Asset> {
+  from self
+  claim never uses files
+  claim (fails io.Error) == (@log is none)
+  claim if succeeds { @inventory.list_assets(selector) returns result }
+  claim if fails Refusal(reason) { @inventory.list_assets(selector) fails reason }
+
+  @check_open()
+  @inventory.list_assets(selector)
 }
 
 // Replaces the log with one record for each asset. Identifiers stay as they are. It fails with

@@ -59,6 +59,7 @@ test "after a failed write, the store answers nothing until it's opened again" {
   expect store.get("a") fails io.Error { reason: :closed, .. }
   expect store.find("x") fails io.Error { reason: :closed, .. }
   expect store.list() fails io.Error { reason: :closed, .. }
+  expect store.assets() fails io.Error { reason: :closed, .. }
   expect store.del("a") fails io.Error { reason: :closed, .. }
   expect store.put("", labels("x", "y", "z")) fails io.Error { reason: :closed, .. }
 
