@@ -1,5 +1,5 @@
 // The assets and their symbols, in memory, and the step function that changes them.
-part promises, reopening, proofs/tables
+part promises, renaming, reopening, proofs/tables
 
 import ./fields { Field }
 import ./symbols { Id, Symbol, Symbols, keeps_labels }
@@ -15,9 +15,14 @@ pub data Asset { tag: [u8], labels: Labels }
 // The fields that name a label. If `field` is given, only that one of each asset counts.
 pub data Selector { label: [u8], field: Field? = none }
 
-pub type Change = put(tag: [u8], labels: Labels) | del(tag: [u8])
+pub data Rename { selector: Selector, new_label: [u8] }
+
+// The old label's identifier before a rename, the new one's after it, and how many fields changed.
+pub data Renamed { old_id: Id, new_id: Id, count: Int }
+
+pub type Change = put(tag: [u8], labels: Labels) | del(tag: [u8]) | rename(Rename)
 pub type Refusal = malformed | long | missing | full
-pub type Answer = stored(Ids) | deleted | refused(Refusal)
+pub type Answer = stored(Ids) | deleted | renamed(Renamed) | refused(Refusal)
 
 // A change as the log keeps it, with the identifiers that it was given.
 pub type Record = put(tag: [u8], labels: Labels, ids: Ids) | del(tag: [u8])
@@ -62,13 +67,15 @@ pub fn Inventory.step(edit self, change: Change) -> Answer {
   claim match change {
     :put(tag, labels) => is_right_put(old self, self, tag, labels, result)
     :del(tag) => is_right_del(old self, self, tag, result)
+    :rename(rename) => is_right_rename(old self, self, rename, result)
   }
 
-  claim if result is :refused(_) { identical(self, old self) }
+  claim if result is :refused(_) | :renamed(Renamed { count: 0, .. }) { identical(self, old self) }
 
   match change {
     :put(tag, labels) => @put(tag, labels)
     :del(tag) => @del(tag)
+    :rename(rename) => @rename(rename)
   }
 }
 

@@ -40,6 +40,59 @@ test "malformed comes before long, and long before missing" {
   expect inventory.list().is_empty()
 }
 
+fn renaming(label: Str, new_label: Str, field: Field? = none) -> Rename {
+  Rename { selector: Selector { label, field }, new_label }
+}
+
+fn renamed(old_id: Id, new_id: Id, count: Int) -> Answer {
+  :renamed(Renamed { old_id, new_id, count })
+}
+
+// Here x has identifier 1, and y has 2.
+fn two_assets() -> Inventory {
+  var inventory = Inventory.new()
+  _ = inventory.step(:put("a", labels("x", "x", "y")))
+  _ = inventory.step(:put("b", labels("y", "x", "y")))
+  inventory
+}
+
+test "a merge keeps the live label's identifier, and frees the other" {
+  var inventory = two_assets()
+  expect inventory.step(:rename(renaming("x", "y"))) == renamed(1, 2, 3)
+  expect inventory.list() == [Symbol { id: 2, count: 6, label: "y" }]
+  expect inventory.step(:put("c", labels("n", "x", "y"))) == stored(1, 3, 2)
+}
+
+test "a new label takes over the identifier, if no field is left naming the old one" {
+  var inventory = two_assets()
+  expect inventory.step(:rename(renaming("x", "z"))) == renamed(1, 1, 3)
+  expect inventory.find("x") fails :missing
+  _ = inventory.step(:del("b"))
+  expect inventory.step(:rename(renaming("y", "x", :location))) == renamed(2, 2, 1)
+  expect inventory.get("a") == labels("z", "z", "x")
+  expect inventory.step(:put("c", labels("y", "z", "x"))) == stored(3, 1, 2)
+}
+
+test "a new label takes the least free identifier, if the old one is still named" {
+  var inventory = two_assets()
+  _ = inventory.step(:put("c", labels("p", "q", "q")))
+  _ = inventory.step(:put("c", labels("q", "q", "q")))
+  expect inventory.step(:rename(renaming("x", "z", :model))) == renamed(1, 3, 2)
+  expect inventory.step(:rename(renaming("y", "w", :host))) == renamed(2, 5, 1)
+  expect inventory.get("a") == labels("x", "z", "y") and inventory.get("b") == labels("w", "z", "y")
+  expect inventory.list().map(symbol => symbol.count) == [1, 2, 2, 3, 1]
+}
+
+test "a rename to the same label changes nothing, and is refused like any other" {
+  var inventory = two_assets()
+  long = "n".repeat(256)
+  expect inventory.step(:rename(renaming("y", "y"))) == renamed(2, 2, 0)
+  expect inventory.step(:rename(renaming("x", "x", :location))) == :refused(:missing)
+  expect inventory.step(:rename(renaming("q", long))) == :refused(:long)
+  expect inventory.step(:rename(renaming(long, "a|b"))) == :refused(:malformed)
+  expect inventory.list() == two_assets().list()
+}
+
 fn recorded(tag: Str, labels: Labels, host: Id, model: Id, location: Id) -> Record {
   :put(tag, labels, Ids { host, model, location })
 }

@@ -32,6 +32,65 @@ pub spec fn is_right_del(before: Inventory, after: Inventory, tag: [u8], answer:
   }
 }
 
+// R10 and R11. How full the table is plays no part.
+pub spec fn is_right_rename(
+  before: Inventory,
+  after: Inventory,
+  rename: Rename,
+  answer: Answer,
+) -> Bool {
+  Rename { selector, new_label } = rename
+  if not can_select(before, selector) or not fields.is_valid(new_label) {
+    return answer == :refused(first_fault([selector.label, new_label]) else :missing)
+  }
+
+  :renamed(Renamed { old_id, new_id, count }) = answer else return false
+  before.symbols.pairs(old_id, selector.label)
+    and if new_label == selector.label {
+      new_id == old_id and count == 0
+    } else {
+      count == selected(before, selector)
+        and count > 0
+        and may_have_id(before, rename, old_id, new_id)
+        and (before.symbols.is_live(new_id) or is_assigned(before.symbols, [], new_label, new_id))
+        and has_renamed(before, after, rename, new_id)
+    }
+}
+
+// R11, except that in its third case, any free identifier will do.
+spec fn may_have_id(before: Inventory, rename: Rename, old_id: Id, new_id: Id) -> Bool {
+  if before.symbols.by_label.get(rename.new_label) is some(known) { return new_id == known }
+  is_old_left = selected(before, rename.selector) < references(before.assets, old_id)
+  if is_old_left { not before.symbols.is_live(new_id) } else { new_id == old_id }
+}
+
+// P6: the tags stay, each selected field names the new label, and any other is as it was.
+spec fn has_renamed(before: Inventory, after: Inventory, rename: Rename, new_id: Id) -> Bool {
+  (every tag: List<u8> { after.assets.has(tag) == before.assets.has(tag) })
+    and every tag, was in before.assets {
+      after.assets.get(tag) is some(now)
+        and is_field_right(before, after, rename, new_id, :host, was.host, now.host)
+        and is_field_right(before, after, rename, new_id, :model, was.model, now.model)
+        and is_field_right(before, after, rename, new_id, :location, was.location, now.location)
+    }
+}
+
+spec fn is_field_right(
+  before: Inventory,
+  after: Inventory,
+  rename: Rename,
+  new_id: Id,
+  field: Field,
+  was: Id,
+  now: Id,
+) -> Bool {
+  if is_selected(before.symbols, was, field, rename.selector) {
+    now == new_id and after.symbols.pairs(now, rename.new_label)
+  } else {
+    now == was and after.symbols.by_id.get(now)?.label == before.symbols.by_id.get(was)?.label
+  }
+}
+
 // The first two refusals of SPEC.md, in its order. Both come before `missing` and `full`.
 spec fn first_fault(given: [[u8]]) -> Refusal? {
   if any field in given { not fields.is_well_formed(field) } { return :malformed }
@@ -75,6 +134,11 @@ spec fn is_asked_for(symbols: Symbols, ids: Ids, selector: Selector?) -> Bool {
 spec fn can_select(inventory: Inventory, selector: Selector) -> Bool {
   fields.is_valid(selector.label)
     and any _, ids in inventory.assets { selected_in(inventory.symbols, ids, selector) > 0 }
+}
+
+// How many fields are selected.
+spec fn selected(inventory: Inventory, selector: Selector) -> Int {
+  inventory.assets.values().sum(ids => selected_in(inventory.symbols, ids, selector))
 }
 
 // How many of one asset's fields are selected.

@@ -224,7 +224,7 @@ pub fn Store.put(edit self, tag: [u8], labels: Labels) -> Ids {
       ids
     }
     :refused(reason) => fail reason
-    :deleted => panic("a put deletes nothing")
+    :deleted | :renamed(_) => panic("a put only stores")
   }
 }
 

@@ -70,25 +70,26 @@ pub fn Symbols.acquire(edit self, label: [u8]) -> Id {
     not (old self).is_live(result) and every id in 1..result { (old self).is_live(id) }
   }
 
-  claim has_gained(old self, self, result, label)
+  claim has_gained(old self, self, result, label, 1)
 
   id = @by_label.get(label) else @least_free()
   @acquire_as(id, label)
   id
 }
 
-// Counts one more use of the label, under an identifier that the caller has chosen.
-pub fn Symbols.acquire_as(edit self, id: Id, label: [u8]) {
-  proved require @total() < 999_999_999 and @can_pair(id, label) and fields.is_valid(label)
+// Counts more uses of the label, under an identifier that the caller has chosen.
+pub fn Symbols.acquire_as(edit self, id: Id, label: [u8], uses: Int = 1) {
+  proved require uses > 0 and @total() + uses <= 999_999_999
+  proved require @can_pair(id, label) and fields.is_valid(label)
   claim never panics
-  claim has_gained(old self, self, id, label)
+  claim has_gained(old self, self, id, label, uses)
 
   if edit @by_id.get(id) is some(entry) {
-    entry.count += 1
+    entry.count += uses
     return
   }
 
-  @by_id.put(id, Entry { label, count: 1 })
+  @by_id.put(id, Entry { label, count: uses })
   @by_label.put(label, id)
   if @freed.peek() is some(least) and least == id {
     @freed.pop(is_less)
@@ -97,10 +98,10 @@ pub fn Symbols.acquire_as(edit self, id: Id, label: [u8]) {
   }
 }
 
-// True if the only difference is one more use of this label, under this identifier.
-pub spec fn has_gained(before: Symbols, after: Symbols, id: Id, label: [u8]) -> Bool {
-  after.count_of(id) == before.count_of(id) + 1
-    and after.total() == before.total() + 1
+// True if the only difference is that many more uses of this label, under this identifier.
+pub spec fn has_gained(before: Symbols, after: Symbols, id: Id, label: [u8], uses: Int) -> Bool {
+  after.count_of(id) == before.count_of(id) + uses
+    and after.total() == before.total() + uses
     and after.by_label.get(label) == id
     and (every other: Id {
       other == id or after.by_id.get(other) == before.by_id.get(other)
@@ -110,15 +111,15 @@ pub spec fn has_gained(before: Symbols, after: Symbols, id: Id, label: [u8]) -> 
     }
 }
 
-// Counts one use less. With the last one, the symbol vanishes and its identifier is free.
-pub fn Symbols.release(edit self, id: Id) {
-  proved require @is_live(id)
-  claim @count_of(id) == (old self).count_of(id) - 1 and @total() == (old self).total() - 1
+// Counts fewer uses. With the last one, the symbol vanishes and its identifier is free.
+pub fn Symbols.release(edit self, id: Id, uses: Int = 1) {
+  proved require 0 < uses <= @count_of(id)
+  claim @count_of(id) == (old self).count_of(id) - uses and @total() == (old self).total() - uses
   claim if @is_live(id) { @by_id[id].label == (old @by_id)[id].label }
   claim every other: Id { other == id or @by_id.get(other) == (old @by_id).get(other) }
 
-  if @by_id[id].count > 1 {
-    @by_id[id].count -= 1
+  if @by_id[id].count > uses {
+    @by_id[id].count -= uses
     return
   }
 
@@ -127,8 +128,20 @@ pub fn Symbols.release(edit self, id: Id) {
   if id < @frontier { @freed.push(id, is_less) }
 }
 
+// Gives a symbol a label that isn't live. Its identifier and its count stay.
+pub fn Symbols.relabel(edit self, id: Id, label: [u8]) {
+  proved require @is_live(id) and not @by_label.has(label) and fields.is_valid(label)
+  claim @pairs(id, label) and @count_of(id) == (old self).count_of(id)
+  claim @total() == (old self).total()
+  claim every other: Id { other == id or @by_id.get(other) == (old @by_id).get(other) }
+
+  @by_label.swap_remove(@by_id[id].label)
+  @by_label.put(label, id)
+  @by_id[id].label = label
+}
+
 // The frontier never moves back, so each identifier is passed over only once.
-fn Symbols.least_free(edit self) -> Id {
+pub fn Symbols.least_free(edit self) -> Id {
   proved require @by_id.size < 999_999_999
   claim never panics
   claim terminates

@@ -1,0 +1,68 @@
+// Renaming a label. Nothing records which assets name one, since every put would pay for that, so a
+// rename passes over all the assets, at most twice.
+part of inventory
+
+// What a rename's selector finds.
+data Selection { target: Target, count: Int }
+
+fn Inventory.rename(edit self, rename: Rename) -> Answer {
+  claim is_right_rename(old self, self, rename, result)
+  claim if result is :refused(_) | :renamed(Renamed { count: 0, .. }) { identical(self, old self) }
+
+  if field_refusal([rename.selector.label, rename.new_label]) is some(reason) {
+    return :refused(reason)
+  }
+
+  selection = @select(rename.selector) else return :refused(:missing)
+  old_id = selection.target.id
+  if rename.new_label == rename.selector.label {
+    return :renamed(Renamed { old_id, new_id: old_id, count: 0 })
+  }
+
+  new_id = @inherited_id(selection, rename.new_label) else @symbols.least_free()
+  @reassign(selection, new_id, rename.new_label)
+  :renamed(Renamed { old_id, new_id, count: selection.count })
+}
+
+// Returns none if no field is selected.
+fn Inventory.select(self, selector: Selector) -> Selection? {
+  symbol = try @symbols.find(selector.label)
+  target = Target { id: symbol.id, field: selector.field }
+  if selector.field is none { return Selection { target, count: symbol.count } }
+
+  var count = 0
+  for _, ids in @assets { count += target.count_in(ids) }
+  if count > 0 { Selection { target, count } } else { none }
+}
+
+// The new label's identifier in the first two cases of R11. In the third, it needs a free one.
+fn Inventory.inherited_id(self, selection: Selection, new_label: [u8]) -> Id? {
+  if @symbols.by_label.get(new_label) is some(known) { return known }
+  old_id = selection.target.id
+  if selection.count == @symbols.by_id[old_id].count { old_id } else { none }
+}
+
+// Makes the selected fields name this label, under this identifier.
+fn Inventory.reassign(edit self, selection: Selection, new_id: Id, new_label: [u8]) {
+  Selection { target, count } = selection
+  if new_id == target.id {
+    @symbols.relabel(new_id, new_label)
+    return
+  }
+
+  @symbols.acquire_as(new_id, new_label, count)
+  @symbols.release(target.id, count)
+  repoint(edit @assets, target, new_id)
+}
+
+fn repoint(edit assets: Map<List<u8>, Ids>, target: Target, new_id: Id) {
+  for _, edit ids in assets { ids = target.replace_in(ids, new_id) }
+}
+
+fn Target.replace_in(self, ids: Ids, new_id: Id) -> Ids {
+  Ids {
+    host: if @hits(:host, ids.host) { new_id } else { ids.host },
+    model: if @hits(:model, ids.model) { new_id } else { ids.model },
+    location: if @hits(:location, ids.location) { new_id } else { ids.location },
+  }
+}
