@@ -22,6 +22,17 @@ spec fn parts_of(record: Record) -> [[u8]] {
       labels.location,
     ]
     :del(tag) => ["del", tag]
+    :rename(Rename { selector, new_label }, old_id, new_id) => match selector.field {
+      none => ["rename", decimal(old_id), selector.label, decimal(new_id), new_label]
+      some(field) => [
+        "rename",
+        decimal(old_id),
+        selector.label,
+        decimal(new_id),
+        new_label,
+        field.name,
+      ]
+    }
   }
 }
 

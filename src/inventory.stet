@@ -25,7 +25,10 @@ pub type Refusal = malformed | long | missing | full
 pub type Answer = stored(Ids) | deleted | renamed(Renamed) | refused(Refusal)
 
 // A change as the log keeps it, with the identifiers that it was given.
-pub type Record = put(tag: [u8], labels: Labels, ids: Ids) | del(tag: [u8])
+pub type Record =
+  | put(tag: [u8], labels: Labels, ids: Ids)
+  | del(tag: [u8])
+  | rename(rename: Rename, old_id: Id, new_id: Id)
 
 pub type Inventory { assets: Map<List<u8>, Ids>, symbols: Symbols }
   // P1: every count equals the number of fields that name its identifier...
@@ -112,11 +115,16 @@ pub fn Inventory.replay(edit self, record: Record) -> Bool {
   }
 
   claim if result and record is :del(tag) { has_deleted(old self, self, tag) }
+  claim if result and record is :rename(rename, _, new_id) {
+    has_renamed(old self, self, rename, new_id)
+  }
+
   claim @assets.size <= old @assets.size + 1
 
   match record {
     :put(tag, labels, ids) => @replay_put(tag, labels, ids)
     :del(tag) => @del(tag) is :deleted
+    :rename(rename, old_id, new_id) => @replay_rename(rename, old_id, new_id)
   }
 }
 

@@ -126,3 +126,32 @@ test "replay rejects a record that can't follow the earlier ones" {
   )
   expect inventory.list() == [Symbol { id: 7, count: 3, label: "h" }]
 }
+
+test "replay takes any free identifier for a label that's split off" {
+  var inventory = two_assets()
+  expect inventory.replay(:rename(renaming("x", "z", :host), 1, 999_999_999))
+  expect inventory.replay(:rename(renaming("x", "w", :model), 1, 1))
+  expect inventory.replay(:rename(renaming("w", "y"), 1, 2))
+  expect inventory.get("a") == labels("z", "y", "y")
+  expect inventory.step(:put("c", labels("n", "x", "z"))) == stored(1, 3, 999_999_999)
+}
+
+test "replay rejects a rename that can't follow the earlier records" {
+  var inventory = two_assets()
+  expect not inventory.replay(
+    each(
+      Record.rename(renaming("x", "x"), 1, 1),       // the same label
+      :rename(renaming("q", "z"), 3, 3),             // a label that isn't live
+      :rename(renaming("x", "y"), 2, 2),             // another label's identifier
+      :rename(renaming("x", "z", :location), 1, 3),  // no field to change
+      :rename(renaming("x", "y"), 1, 1),             // a merge that takes over
+      :rename(renaming("x", "y", :host), 1, 3),      // a merge with a new identifier
+      :rename(renaming("x", "z"), 1, 3),             // no takeover, though no x is left
+      :rename(renaming("x", "z", :host), 1, 1),      // a takeover, though an x is left
+      :rename(renaming("x", "z", :host), 1, 2),      // a live identifier, for a new label
+      :rename(renaming("x", ""), 1, 1),
+      :rename(renaming("x", "n".repeat(256)), 1, 1),
+    )
+  )
+  expect inventory.list() == two_assets().list()
+}

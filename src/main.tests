@@ -166,6 +166,35 @@ test "a damaged line stops the driver" with scenarios {
   })
 }
 
+test "recovery replays renames with their recorded identifiers" with scenarios {
+  log = """
+    cc380cde put|a|7|pc1|2|unknown|2|unknown
+    63740817 put|b|8|pc2|5|T14|3|HQ
+    f30b0df1 rename|2|unknown|40|Store|location
+    510d07a6 rename|3|HQ|40|Store
+    73ef093a rename|40|Store|40|Depot
+    90900aa9 rename|2|unknown|2|?|model
+    3a7e0615 rename|5|T14|5|X1
+    """  // The last line has no LF, so it's torn.
+  with_driver([("db/labels.log", log)], () => {
+    expect answers("assets\nlist\nput|c|n1|n2|n3\n")
+      == "a|pc1|?|Depot\nb|pc2|T14|Depot\nend\n2|1|?\n5|1|T14\n7|1|pc1\n8|1|pc2\n40|2|Depot\nend\nok 1 3 4\n"
+  })
+}
+
+test "a rename that can't follow the earlier lines is damaged" with scenarios {
+  (log, number) = each(
+    ("40bb071c put|a|1|x|1|x|2|y\n4e5d07f7 rename|1|x|1|z|host\n", 2),
+    ("40cb0720 put|a|1|x|2|y|3|z\n2afb05bd rename|1|x|2|y\n2b0205bc rename|2|y|1|w\n", 3),
+    ("40cb0720 put|a|1|x|2|y|3|z\n71f70992 rename|1|x|4|w|location\n", 2),
+  )
+  with_driver([("db/labels.log", log)], () => {
+    expect run_command("db", input: "assets\n")
+      == CommandResult { exit_code: 3, stderr: "damaged line {number}\n" }
+    expect read_file("db/labels.log") == log
+  })
+}
+
 test "a folder or a log that can't be opened stops the driver" with scenarios {
   path = each("db", "db/labels.log/file")
   with_driver([(path, "not a folder")], () => {

@@ -54,6 +54,7 @@ pub spec fn is_right_rename(
         and may_have_id(before, rename, old_id, new_id)
         and (before.symbols.is_live(new_id) or is_assigned(before.symbols, [], new_label, new_id))
         and has_renamed(before, after, rename, new_id)
+        and can_follow(before, :rename(rename, old_id, new_id))  // Its record isn't damaged.
     }
 }
 
@@ -168,6 +169,11 @@ pub spec fn can_follow(before: Inventory, record: Record) -> Bool {
       and (before.assets.has(tag) or before.assets.size < 1_000_000)
       and are_one_to_one(before.symbols, labels, ids)
     :del(tag) => fields.is_valid(tag) and before.assets.has(tag)
+    :rename(rename, old_id, new_id) => can_select(before, rename.selector)
+      and fields.is_valid(rename.new_label)
+      and rename.new_label != rename.selector.label
+      and before.symbols.pairs(old_id, rename.selector.label)
+      and may_have_id(before, rename, old_id, new_id)
   }
 }
 
@@ -200,6 +206,8 @@ pub spec fn Record.is_valid(self) -> Bool {
   match self {
     :put(tag, labels, _) => fields.is_valid(tag) and labels.are_valid()
     :del(tag) => fields.is_valid(tag)
+    :rename(rename, _, _) =>
+      fields.is_valid(rename.selector.label) and fields.is_valid(rename.new_label)
   }
 }
 

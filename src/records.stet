@@ -1,8 +1,8 @@
 // The lines of labels.log.
 part format, proofs/lines
 
-import ./fields
-import ./inventory { Ids, Labels, Record }
+import ./fields { Field }
+import ./inventory { Ids, Labels, Record, Rename, Selector }
 import ./symbols { Id }
 
 // No valid line is longer, with its LF: it's a put with the longest fields and identifiers.
@@ -29,6 +29,13 @@ pub fn encode(record: Record) -> List<u8> {
       labels.location,
     ])
     :del(tag) => concat(["del|", tag])
+    :rename(Rename { selector, new_label }, old_id, new_id) => concat([
+      "rename|{old_id}|",
+      selector.label,
+      "|{new_id}|",
+      new_label,
+      if selector.field is some(field) { "|{field.name}" } else { "" },
+    ])
   }
 
   prove payload == payload_of(record) by { unfold parts_of(record).join("|") 8 }
@@ -61,6 +68,14 @@ pub fn decode(line: [u8]) -> Record? {
       :put(tag, Labels { host, model, location }, ids)
     }
     ["del", tag] => :del(tag)
+    ["rename", old_id, label, new_id, new_label] => {
+      rename = Rename { selector: Selector { label }, new_label }
+      :rename(rename, try parse_id(old_id), try parse_id(new_id))
+    }
+    ["rename", old_id, label, new_id, new_label, word] => {
+      rename = Rename { selector: Selector { label, field: try Field.parse(word) }, new_label }
+      :rename(rename, try parse_id(old_id), try parse_id(new_id))
+    }
     else => none
   }
 }

@@ -21,6 +21,20 @@ test "a record reads back as it was written" (texts: [List<u8>; 4], ids: Ids, is
   expect decode(try line.strip_suffix("\n")) == record
 }
 
+test "a rename is written with its field, if it has one" {
+  (selector, new_label, old_id, line) = each(
+    (
+      Selector { label: "unknown", field: :location },
+      "Store",
+      2,
+      "f30b0df1 rename|2|unknown|40|Store|location",
+    ),
+    (Selector { label: "HQ" }, "Store", 3, "510d07a6 rename|3|HQ|40|Store"),
+  )
+  record: Record = :rename(Rename { selector, new_label }, Id(old_id), 40)
+  expect encode(record) == "{line}\n".bytes and decode(line) == record
+}
+
 test "the longest record just fits the limit" {
   text = "x".repeat(255)
   ids = Ids { host: 999_999_999, model: 999_999_999, location: 999_999_999 }
@@ -57,6 +71,14 @@ test "a good checksum doesn't excuse a wrong form" {
     "put|a||x|2|y|3|z",
     "put|a|1000000000|x|2|y|3|z",
     "put|a|18446744073709551617|x|2|y|3|z",
+    "rename|x|y",
+    "rename|1|x|2",
+    "rename|01|x|2|y",
+    "rename|1|x|0|y",
+    "rename|1|x|1000000000|y|host",
+    "rename|1|x|2|y|",
+    "rename|1|x|2|y|Host",
+    "rename|1|x|2|y|host|model",
   )
   expect decode("{checksum(payload)} {payload}") is none
 }

@@ -24,6 +24,24 @@ fn Inventory.rename(edit self, rename: Rename) -> Answer {
   :renamed(Renamed { old_id, new_id, count: selection.count })
 }
 
+fn Inventory.replay_rename(edit self, rename: Rename, old_id: Id, new_id: Id) -> Bool {
+  claim result == can_follow(old self, :rename(rename, old_id, new_id))
+  claim if result { has_renamed(old self, self, rename, new_id) } else { identical(self, old self) }
+
+  Rename { selector, new_label } = rename
+  if field_refusal([selector.label, new_label]) is not none { return false }
+  selection = @select(selector) else return false
+  if new_label == selector.label or old_id != selection.target.id { return false }
+
+  is_allowed = match @inherited_id(selection, new_label) {
+    some(inherited) => new_id == inherited
+    none => not @symbols.by_id.has(new_id)
+  }
+
+  if is_allowed { @reassign(selection, new_id, new_label) }
+  is_allowed
+}
+
 // Returns none if no field is selected.
 fn Inventory.select(self, selector: Selector) -> Selection? {
   symbol = try @symbols.find(selector.label)

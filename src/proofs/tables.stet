@@ -49,6 +49,7 @@ spec fn has_applied(before: Inventory, after: Inventory, record: Record) -> Bool
   match record {
     :put(tag, labels, ids) => has_stored(before, after, tag, labels, ids)
     :del(tag) => has_deleted(before, after, tag)
+    :rename(rename, _, new_id) => has_renamed(before, after, rename, new_id)
   }
 }
 
