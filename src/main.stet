@@ -4,7 +4,14 @@ import ./protocol
 import ./store { Damaged, Store }
 
 // The data folder is only reached by these calls, each of which claims what it does there.
-claim never uses files except [files.read, Store.open, Store.put, Store.del, Store.compact]
+claim never uses files except [
+  files.read,
+  Store.open,
+  Store.put,
+  Store.del,
+  Store.rename,
+  Store.compact,
+]
 
 // A standard stream failed, and not the storage.
 type StreamError { cause: io.Error }

@@ -116,6 +116,71 @@ test "assets gives the first refusal that applies, and no end" with scenarios {
   })
 }
 
+test "labels are renamed, merged and split, across runs" with scenarios {
+  with_driver(() => {
+    _ = answers(site)
+    expect answers(
+      "rename|Lab|Annex\nfind|Lab\nrename|t14|T14\nfind|T14\nrename|HQ|Berlin|location\nfind|HQ\n"
+        + "rename|HQ|gw1|host\nget|PC3\nrename|Annex|Berlin|location\nput|pc5|HQ|X1|Lab\n"
+    )
+      == "ok 6 3\nerror missing\nok 5 1\n5|3|T14\nok 2 2\n3|1|HQ\n"
+        + "ok 3 1\ngw1|T14|Annex\nok 2 2\nok 8 7 9\n"
+    expect answers(
+      "list\nrename|Annex|web1\ncompact\nput|pc6|new|X1|Berlin\n"
+        + "rename|X1|X1 Carbon|model\nassets|Berlin|location\n"
+    ).lines()
+      == [
+        "1|1|web2",
+        "2|4|Berlin",
+        "3|1|gw1",
+        "4|1|web1",
+        "5|3|T14",
+        "6|1|Annex",
+        "7|2|X1",
+        "8|1|HQ",
+        "9|1|Lab",
+        "end",
+        "ok 4 1",
+        "ok",
+        "ok 6 7 2",
+        "ok 7 3",
+        "PC3|gw1|T14|Berlin",
+        "pc10|web1|T14|Berlin",
+        "pc2|web2|T14|Berlin",
+        "pc4|web1|X1 Carbon|Berlin",
+        "pc6|new|X1 Carbon|Berlin",
+        "end",
+      ]
+  })
+}
+
+test "rename gives the first refusal that applies, and writes only if it changes a field"
+    with scenarios {
+  (most, long) = ("n".repeat(255), "n".repeat(256))
+  cases: List<(Text, Text)> = [
+    ("rename|x|x", "ok 1 0"),
+    ("rename|x|x|model", "ok 1 0"),
+    ("rename|x|x|location", "error missing"),
+    ("rename|q|q", "error missing"),
+    ("rename|a|b", "error missing"),
+    ("rename|x", "error malformed"),
+    ("rename|x|", "error malformed"),
+    ("rename|x|z|", "error malformed"),
+    ("rename|q|z|Host", "error malformed"),
+    ("rename|x|z|host|model", "error malformed"),
+    ("rename|q|{long}", "error long"),
+    ("rename|{long}|{long}", "error long"),
+    ("rename|x|{long}|tag", "error malformed"),
+  ]
+  with_driver(() => {
+    expect answers("put|a|x|x|y\n") == "ok 1 1 2\n"
+    for (line, answer) in cases { expect answers("{line}\n") == "{answer}\n" }
+    expect read_file("db/labels.log") == "40bb071c put|a|1|x|1|x|2|y\n"
+    expect answers("assets\nrename|x|y\nlist\nrename|y|{most}|model\nfind|y\n")
+      == "a|x|x|y\nend\nok 2 2\n2|3|y\nend\nok 1 1\n2|2|y\n"
+  })
+}
+
 test "recovery cuts a torn write, and ignores labels.tmp" with scenarios {
   with_driver(
     [("db/labels.log", "404506fc put|a|7|h|7|h|7|h\n1234abcd del|"), ("db/labels.tmp", "junk\n")],
@@ -257,7 +322,7 @@ fn random_operation(edit rng: random.Rng) -> Operation {
   tag = Tag.all[rng.below(Tag.all.size)]
   words = List.filled_by(3, _ => Word.all[rng.below(Word.all.size)])
   column = Column.all.get(rng.below(6))  // Half the time, there's none.
-  match rng.below(22) {
+  match rng.below(28) {
     0 => :compact
     1 => :get(tag)
     2 => :find(words[0])
@@ -265,6 +330,7 @@ fn random_operation(edit rng: random.Rng) -> Operation {
     5..=10 => :del(tag)
     11 => :assets
     12 => :assets_naming(words[0], column)
+    13..=18 => :rename(words[0], words[1], column)
     else => :put(tag, words[0], words[1], words[2])
   }
 }
@@ -629,6 +695,9 @@ test "no kind of line needs more memory, or gets another answer, for being huge"
     ("assets|~|host", "x", "long"),
     ("assets|x|~host", "x", "malformed"),
     ("assets|x|host~", "x", "malformed"),
+    ("rename|~|~|location", "x", "long"),
+    ("rename|~|~|~", "x", "malformed"),
+    ("rename|~|y|host|~", "x", "malformed"),
     ("list~", " ", "malformed"),
   )
   huge = line.replace("~", filler.repeat((2 << 20) / filler.size))

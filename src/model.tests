@@ -15,6 +15,7 @@ pub type Operation =
   | list
   | assets
   | assets_naming(Word, Column?)
+  | rename(Word, Word, Column?)
   | compact
 
 pub fn Operation.line(self) -> Text {
@@ -26,6 +27,7 @@ pub fn Operation.line(self) -> Text {
     :list => "list\n"
     :assets => "assets\n"
     :assets_naming(word, column) => "assets|{word.name}{suffix(column)}\n"
+    :rename(word, new_word, column) => "rename|{word.name}|{new_word.name}{suffix(column)}\n"
     :compact => "compact\n"
   }
 }
@@ -65,6 +67,7 @@ pub fn Model.answer(edit self, operation: Operation) -> Text {
       tags = @places_of(word, column).map(at => @fields[at].tag)
       if tags.is_empty() { "error missing\n" } else { @asset_lines(tags) }
     }
+    :rename(word, new_word, column) => @rename(word, new_word, column)
     :compact => "ok\n"
   }
 }
@@ -97,6 +100,22 @@ fn Model.put(edit self, tag: Tag, words: [Word]) -> Text {
 
   @fields = @fields.filter(field => field.tag != tag) + added
   "ok {added[0].id} {added[1].id} {added[2].id}\n"
+}
+
+fn Model.rename(edit self, word: Word, new_word: Word, column: Column?) -> Text {
+  places = @places_of(word, column)
+  first = places.first() else return "error missing\n"
+  if word == new_word { return "ok {@fields[first].id} 0\n" }
+
+  var id = 1
+  while @fields.any(field => field.id == id) { id += 1 }
+  if places == @places_of(word, none) { id = @fields[first].id }
+  if @fields.first_where(field => field.word == new_word) is some(known) { id = known.id }
+  for at in places {
+    @fields[at] = Field { tag: @fields[at].tag, id, word: new_word }
+  }
+
+  "ok {id} {places.size}\n"
 }
 
 fn Model.symbol_line(self, of: Field) -> Text {

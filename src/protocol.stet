@@ -1,7 +1,7 @@
 // The driver's lines: each one is a call of the store, and its answer.
 import io
 import ./fields { Field }
-import ./inventory { Asset, Labels, Refusal, Selector }
+import ./inventory { Asset, Labels, Refusal, Renamed, Selector }
 import ./store { Store }
 import ./symbols { Symbol }
 
@@ -66,6 +66,10 @@ fn perform(edit store: Store, line: [u8], print: fn([u8])) {
     ["assets"] => print_assets(store.assets(), print)
     ["assets", label] => print_assets(store.assets(Selector { label }), print)
     ["assets", label, field] => print_assets(store.assets(confined(label, field)), print)
+    ["rename", label, new_label] => print(renamed_line(store.rename(Selector { label }, new_label)))
+    ["rename", label, new_label, field] => {
+      print(renamed_line(store.rename(confined(label, field), new_label)))
+    }
     ["compact"] => {
       store.compact()
       print("ok\n")
@@ -86,6 +90,8 @@ fn print_assets(assets: [Asset], print: fn([u8])) {
 
   print("end\n")
 }
+
+fn renamed_line(renamed: Renamed) -> Text { "ok {renamed.new_id} {renamed.count}\n" }
 
 fn symbol_line(symbol: Symbol) -> List<u8> {
   concat(["{symbol.id}|{symbol.count}|", symbol.label, "\n"])

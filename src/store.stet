@@ -5,8 +5,8 @@ import file_details
 import io
 import system
 import ./inventory {
-  Asset, Ids, Inventory, Labels, Record, Refusal, Selector, can_follow, has_record, is_right_del,
-  is_right_put,
+  Asset, Ids, Inventory, Labels, Record, Refusal, Rename, Renamed, Selector, can_follow, has_record,
+  is_right_del, is_right_put, is_right_rename,
 }
 import ./records
 import ./symbols { Symbol }
@@ -248,6 +248,43 @@ pub fn Store.del(edit self, tag: [u8]) {
   @check_open()
   if @inventory.step(:del(tag)) is :refused(reason) { fail reason }
   @append(:del(tag))
+}
+
+// Makes the selected fields name another label, and returns once the change is on the disk. If the
+// two labels are the same, it writes nothing.
+pub fn Store.rename(edit self, selector: Selector, new_label: [u8]) -> Renamed {
+  spec asked = Rename { selector, new_label }
+  claim if succeeds and new_label != selector.label {
+    io.Appender.sync returned _
+      and has_saved(old self, self, :rename(asked, result.old_id, result.new_id))
+  }
+
+  claim before io.Appender.sync(_) { io.Appender.add returned _ }
+  claim never uses files except [Store.append]
+  claim if succeeds {
+    old @log is not none and is_right_rename(old @inventory, @inventory, asked, :renamed(result))
+  }
+
+  claim if fails Refusal(reason) {
+    is_right_rename(old @inventory, @inventory, asked, :refused(reason))
+  }
+
+  claim if fails Refusal or new_label == selector.label {
+    identical(self, old self) and Store.append never called
+  }
+
+  claim if fails io.Error { @log is none and (old @log is none or Store.append failed _) }
+
+  @check_open()
+  rename = Rename { selector, new_label }
+  match @inventory.step(:rename(rename)) {
+    :renamed(renamed) => {
+      if renamed.count > 0 { @append(:rename(rename, renamed.old_id, renamed.new_id)) }
+      renamed
+    }
+    :refused(reason) => fail reason
+    :stored(_) | :deleted => panic("a rename only renames")
+  }
 }
 
 // R3: the log has gained this record's line and nothing else, and all of it is synced.

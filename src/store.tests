@@ -21,6 +21,20 @@ test "each change adds one record, and a refusal adds none" {
   expect log_text() == "{first_line}40410702 put|b|1|n|7|h|2|r\n062a0213 del|a\n"
 }
 
+test "a rename adds one record for all of its assets, which compact turns into puts" {
+  write_log(first_line)
+  var store = Store.open("db")
+  _ = store.put("b", labels("n", "h", "r"))
+  before = log_text()
+  expect store.rename(Selector { label: "h", field: :model }, "m")
+    == Renamed { old_id: 7, new_id: 3, count: 2 }
+  expect log_text() == "{before}55e30835 rename|7|h|3|m|model\n"
+  expect store.assets(Selector { label: "h" })
+    == [Asset { tag: "a", labels: labels("h", "m", "h") }]
+  store.compact()
+  expect log_text() == "404206fd put|a|7|h|3|m|7|h\n403e0703 put|b|1|n|3|m|2|r\n"
+}
+
 test "what was answered survives a power cut" {
   var store = Store.open("new/db")
   _ = store.put("a", labels("x", "x", "y"))
@@ -60,6 +74,7 @@ test "after a failed write, the store answers nothing until it's opened again" {
   expect store.find("x") fails io.Error { reason: :closed, .. }
   expect store.list() fails io.Error { reason: :closed, .. }
   expect store.assets() fails io.Error { reason: :closed, .. }
+  expect store.rename(Selector { label: "h" }, "h") fails io.Error { reason: :closed, .. }
   expect store.del("a") fails io.Error { reason: :closed, .. }
   expect store.put("", labels("x", "y", "z")) fails io.Error { reason: :closed, .. }
 
