@@ -348,6 +348,13 @@ test "whatever fails, every answered change is kept, and the next wholly or not 
   operations: List<Operation> = each(
     [:put(:a, :p, :p, :q), :put(:a, :r, :r, :q), :del(:a)],
     [:put(:b, :p, :q, :r), :put(:a, :s, :q, :r), :compact, :put(:b, :t, :q, :q)],
+    [
+      :put(:a, :p, :p, :q),
+      :put(:b, :q, :p, :q),
+      :rename(:p, :r, :model),  // a split
+      :rename(:q, :r, none),    // a merge
+      :rename(:r, :s, none),    // a takeover
+    ],
   )
 
   with_driver(() => {
@@ -364,7 +371,8 @@ fn check_recovery(operations: [Operation], result: CommandResult) -> Bool {
   expect result.stdout == model.answer_all(operations[..answered])
 
   // What a failed sync has lost in compact's labels.tmp needs no help.
-  has_unsaved_record = operations.get(answered) is some(:put(_, _, _, _) | :del(_))
+  has_unsaved_record = operations.get(answered)
+      is some(:put(_, _, _, _) | :del(_) | :rename(_, _, _))
     and main_host().edit_disk(disk => disk.has_lost_writes())
   if has_unsaved_record {
     // Only the chain in NOTES.md may get here. Each try at the cut begins by asking for the size.
@@ -434,7 +442,7 @@ test "a change that can't be written isn't answered, and stops the driver" with 
     driver.type_text("put|a|x|x|y\n")
     expect becomes_true(1s, () => driver.stdout() == "ok 1 1 2\n")
     set_disk_fault(each(DiskFault.full, DiskFault.error))
-    driver.type_text("put|b|z|z|z\nlist\n")
+    driver.type_text(each("put|b|z|z|z\nlist\n", "rename|x|z\nlist\n"))
     expect driver.wait_for_exit(1s) == 1
     expect driver.stdout() == "ok 1 1 2\n" and driver.stderr().starts_with("storage: ")
     set_disk_fault(:ok)
@@ -449,6 +457,17 @@ test "two drivers on one folder act as if one ran after the other" with scenario
       "db",
       first_input: "put|a|x|x|y\ncompact\nput|c|w|x|y\nlist\n",
       second_input: "put|b|z|z|y\ncompact\nlist\n",
+    )
+  )
+}
+
+test "two drivers that rename each other's labels take turns" with scenarios {
+  with_driver(
+    () => check_concurrent(
+      "db",
+      "db",
+      first_input: "put|a|x|x|y\nrename|y|x\nassets\n",
+      second_input: "put|b|x|y|y\nrename|x|z|host\nassets\n",
     )
   )
 }
@@ -509,6 +528,21 @@ test "compact leaves a restored log alone, and the next start recovers from it" 
     expect finish(driver, "compact\n") == refused
     expect read_file("db/labels.log") == restored
     expect answers(question) == answer
+  })
+}
+
+test "a put or a rename leaves a restored log alone" with scenarios {
+  restore = each(
+    Restore.move_over(same_size_log),
+    Restore.copy_over(backup),
+    Restore.add("062a0213 del|a\n"),
+  )
+  with_driver(() => {
+    driver = start_with_asset()
+    restore.perform()
+    restored = read_file("db/labels.log")
+    expect finish(driver, each("put|b|x|y|w\n", "rename|x|w\n")) == refused
+    expect read_file("db/labels.log") == restored
   })
 }
 

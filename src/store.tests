@@ -222,6 +222,28 @@ test "wherever a record lies in the log, a power cut leaves it there wholly or n
   expect log_text() == before + line or (log_text() == before and not is_answered)
 }
 
+// This record spans two sectors.
+test "a power cut in a rename leaves it there for all of its assets or for none" {
+  write_log(first_line)
+  (long, other) = ("x".repeat(255), "y".repeat(255))
+  var store = Store.open("db")
+  for tag in ["a", "b", "c"] { _ = store.put(tag, labels("h", long, "h")) }
+  Fs.power_loss_after = each(0..=4)
+  is_answered = {
+    _ = store.rename(Selector { label: long }, other)
+    true
+  } catch io.Error(_) {
+    false
+  }
+
+  Disk.restart(each(0..40))
+  _ = take store
+
+  reopened = Store.open("db")
+  count = reopened.assets().count(asset => asset.labels == labels("h", other, "h"))
+  expect count == 3 or (not is_answered and reopened.find(long).count == 3)
+}
+
 test "every spelling of a folder opens the same store" {
   write_log(first_line)
   spellings: List<Path> = ["db/", "./db", "db/.", "db/../db"]
@@ -300,10 +322,11 @@ test "a store keeps others out of its folder exactly as long as it answers" {
   write_log(first_line)
   var store = Store.open("db")
   Fs.failing_changes = [each(0..=12), each(0..2)]
-  match each(0..4) {
+  match each(0..5) {
     0 => _ = store.put("b", labels("x", "y", "z"))
     1 => store.del("a")
     2 => store.del("absent")
+    3 => _ = store.rename(Selector { label: "h" }, "x")
     else => store.compact()
   } catch _ {}
 
