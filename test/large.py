@@ -25,6 +25,10 @@ def asset_record(n):
     return record(b"|".join([b"put", field(b"T", n)] + pairs))
 
 
+def asset_line(n):
+    return b"|".join([field(b"T", n)] + [field(b"L", 3 * n + k) for k in (1, 2, 3)]) + b"\n"
+
+
 def run(name, lines, code=0):
     start = time.monotonic()
     done = subprocess.run([os.environ["PROGRAM"], "db"], input=b"\n".join(lines), capture_output=True)
@@ -34,8 +38,11 @@ def run(name, lines, code=0):
 
 
 def expect(name, cases):
+    """Returns how many seconds it took."""
+    start = time.monotonic()
     printed = run(name, [line for line, _ in cases]).stdout
     assert printed == b"".join(answer + b"\n" for _, answer in cases), (name, printed[:1000])
+    return time.monotonic() - start
 
 
 # The log is in a scattered order, so that list and compact have to sort.
@@ -54,6 +61,11 @@ expect("get each asset", [
     for n in range(ASSETS)
 ])
 
+expect("assets", [
+    (b"assets", b"".join(asset_line(n) for n in range(ASSETS)) + b"end"),
+    (b"assets|" + field(b"L", 8), asset_line(2) + b"end"),
+])
+
 expect("the limit", [
     (b"put|new|x|y|z", b"error full"),
     (b"put|new|x|y|" + b"z" * 50_000_000, b"error long"),
@@ -70,3 +82,28 @@ expect("the limit", [
 with open(LOG, "ab") as log:
     log.write(asset_record(2 * ASSETS))
 assert run("one too many", [b"list"], code=3).stderr == b"damaged line %d\n" % (ASSETS + 5)
+
+# Now every asset is at HQ, and has it as its model too. Their hosts have identifiers from 2 on.
+with open(LOG, "wb") as log:
+    hq = b"1|" + field(b"HQ", 0)
+    log.writelines(
+        record(b"put|%s|%d|%s|%s|%s" % (field(b"T", n), n + 2, field(b"L", n), hq, hq))
+        for n in range(ASSETS)
+    )
+
+# Each round splits a label, renames the new one and merges it back, in all the assets. It then
+# merges two hosts, so identifier 2 is free for every split but the first.
+renames = []
+for n in range(25):
+    split_id = 2 if n > 0 else ASSETS + 2
+    renames += [
+        (b"rename|%s|%s|location" % (field(b"HQ", 0), field(b"A", n)), b"ok %d %d" % (split_id, ASSETS)),
+        (b"rename|%s|%s|location" % (field(b"A", n), field(b"B", n)), b"ok %d %d" % (split_id, ASSETS)),
+        (b"rename|%s|%s|location" % (field(b"B", n), field(b"HQ", 0)), b"ok 1 %d" % ASSETS),
+        (b"rename|%s|%s|host" % (field(b"L", n), field(b"L", 99)), b"ok 101 1"),
+    ]
+
+find_hq = [(b"find|" + field(b"HQ", 0), b"1|%d|%s" % (2 * ASSETS, field(b"HQ", 0)))]
+opening = expect("open", find_hq)
+assert expect("a hundred renames", renames) < opening + 10
+assert expect("replay them", find_hq) < opening + 10
