@@ -1,5 +1,5 @@
 // The assets and their symbols, in memory, and the step function that changes them.
-part promises, renaming, reopening, proofs/tables
+part promises, renaming, reopening, proofs/renames, proofs/tables
 
 import ./fields { Field }
 import ./symbols { Id, Symbol, Symbols, keeps_labels }

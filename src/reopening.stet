@@ -25,13 +25,32 @@ pub proof fn reads_alike(a: Inventory, b: Inventory, field: [u8]) {
   }
 }
 
+// Nor can a listing of their assets.
+pub proof fn lists_assets_alike(a: Inventory, b: Inventory, selector: Selector?) {
+  require is_same_table(a, b)
+  claim if a.list_assets(selector) fails reason { b.list_assets(selector) fails reason }
+  claim if a.list_assets(selector) returns listed { b.list_assets(selector) returns listed }
+
+  if selector is some(given) { selects_alike(a, b, given) }
+  if a.list_assets(selector) returns of_a and b.list_assets(selector) returns of_b {
+    listings_agree(a, b, selector, of_a, of_b)
+  }
+}
+
 // Nor can any change, and they're still the same after it.
 pub fn steps_alike(edit a: Inventory, edit b: Inventory, change: Change) -> Bool {
   proved require is_same_table(a, b)
   claim result and is_same_table(a, b)
 
   answer = a.step(change)
-  is_alike = b.step(change) == answer
+  other = b.step(change)
+  proof {
+    if change is :rename(rename) {
+      rename_answers_alike(old a, old b, a, b, rename, answer, other)
+    }
+  }
+
+  is_alike = other == answer
   prove is_alike
   proof {
     if change is :put(tag, labels) and answer is :stored(ids) {
@@ -39,6 +58,9 @@ pub fn steps_alike(edit a: Inventory, edit b: Inventory, change: Change) -> Bool
     }
 
     if change is :del(tag) and answer is :deleted { stay_the_same(old a, old b, a, b, :del(tag)) }
+    if change is :rename(rename) and answer is :renamed(renamed) and renamed.count > 0 {
+      stay_the_same(old a, old b, a, b, :rename(rename, renamed.old_id, renamed.new_id))
+    }
   }
 
   is_alike
@@ -56,7 +78,9 @@ pub fn replay_repeats_step(
   record: Record = match (change, live.step(change)) {
     (:put(tag, labels), :stored(ids)) => :put(tag, labels, ids)
     (:del(tag), :deleted) => :del(tag)
-    else => return true  // It was refused, so there's no record.
+    (:rename(rename), :renamed(renamed)) if renamed.count > 0 =>
+      :rename(rename, renamed.old_id, renamed.new_id)
+    else => return true  // It changed nothing, so there's no record.
   }
 
   proof accept_alike(old live, recovered, record)

@@ -43,6 +43,14 @@ proof fn ids_decide_labels(a: Symbols, b: Symbols) {
 proof fn accept_alike(a: Inventory, b: Inventory, record: Record) {
   require is_same_table(a, b), can_follow(a, record)
   claim can_follow(b, record)
+
+  if record is :rename(rename, old_id, new_id) {
+    selects_alike(a, b, rename.selector)
+    prove a.symbols.by_id.get(old_id) == b.symbols.by_id.get(old_id)
+    prove a.symbols.by_id.get(new_id) == b.symbols.by_id.get(new_id)
+    prove a.symbols.by_label.get(rename.new_label) == b.symbols.by_label.get(rename.new_label)
+    prove references(a.assets, old_id) == references(b.assets, old_id)
+  }
 }
 
 spec fn has_applied(before: Inventory, after: Inventory, record: Record) -> Bool {
@@ -62,6 +70,11 @@ proof fn stay_the_same(
 ) {
   require is_same_table(a, b), has_applied(a, next_a, record), has_applied(b, next_b, record)
   claim is_same_table(next_a, next_b)
+
+  if record is :rename(rename, _, new_id) {
+    renames_alike(a, b, next_a, next_b, rename, new_id)
+    return
+  }
 
   prove next_a.assets == next_b.assets
   prove every tag, ids in next_a.assets {
