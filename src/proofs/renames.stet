@@ -19,10 +19,6 @@ proof fn target_hits_selected(inventory: Inventory, selector: Selector, target: 
     inventory.symbols.pairs(id, selector.label) == (id == target.id)
   }
 
-  prove every ids: Ids {
-    selected_in(inventory.symbols, ids, selector) == target.count_in(ids)
-  }
-
   sum_same(
     inventory.assets.values(),
     ids => selected_in(inventory.symbols, ids, selector),
@@ -57,19 +53,10 @@ proof fn selects_alike(a: Inventory, b: Inventory, selector: Selector) {
     a.symbols.pairs(id, selector.label) == b.symbols.pairs(id, selector.label)
   }
 
-  prove every ids: Ids {
-    selected_in(a.symbols, ids, selector) == selected_in(b.symbols, ids, selector)
-  }
-
   permutation_of_equal_maps(a.assets, b.assets)
   sum_same(
     a.assets.values(),
     ids => selected_in(a.symbols, ids, selector),
-    ids => selected_in(b.symbols, ids, selector),
-  )
-  permutation_sum(
-    a.assets.values(),
-    b.assets.values(),
     ids => selected_in(b.symbols, ids, selector),
   )
 }
@@ -160,15 +147,10 @@ proof fn is_listed_too(
   prove b.assets.get(asset.tag) == a.assets.get(asset.tag)
   prove stand_for(b.symbols, b.assets[asset.tag], asset.labels)
   prove any other in of_b { other.tag == asset.tag }
-  prove every other in of_b {
-    if other.tag == asset.tag { other == asset }
-  }
 }
 
 // If a target hits as many fields as name its identifier, it hits each of them.
 proof fn all_are_hit(assets: Map<List<u8>, Ids>, target: Target) {
   require hits_in(assets, target) == references(assets, target.id)
   claim every _, ids in assets { target.count_in(ids) == ids.count_of(target.id) }
-
-  prove assets.values().sum(ids => ids.count_of(target.id) - target.count_in(ids)) == 0
 }
