@@ -20,9 +20,14 @@ pub data Rename { selector: Selector, new_label: [u8] }
 // The old label's identifier before a rename, the new one's after it, and how many fields changed.
 pub data Renamed { old_id: Id, new_id: Id, count: Int }
 
-pub type Change = put(tag: [u8], labels: Labels) | del(tag: [u8]) | rename(Rename)
-pub type Refusal = malformed | long | missing | full
-pub type Answer = stored(Ids) | deleted | renamed(Renamed) | refused(Refusal)
+pub type Change =
+  | put(tag: [u8], labels: Labels)
+  | del(tag: [u8])
+  | rename(Rename)
+  | retag(tag: [u8], new_tag: [u8])
+
+pub type Refusal = malformed | long | missing | taken | full
+pub type Answer = stored(Ids) | deleted | renamed(Renamed) | retagged | refused(Refusal)
 
 // A change as the log keeps it, with the identifiers that it was given.
 pub type Record =
@@ -71,6 +76,7 @@ pub fn Inventory.step(edit self, change: Change) -> Answer {
     :put(tag, labels) => is_right_put(old self, self, tag, labels, result)
     :del(tag) => is_right_del(old self, self, tag, result)
     :rename(rename) => is_right_rename(old self, self, rename, result)
+    :retag(tag, new_tag) => is_right_retag(old self, self, tag, new_tag, result)
   }
 
   claim if result is :refused(_) | :renamed(Renamed { count: 0, .. }) { identical(self, old self) }
@@ -79,6 +85,7 @@ pub fn Inventory.step(edit self, change: Change) -> Answer {
     :put(tag, labels) => @put(tag, labels)
     :del(tag) => @del(tag)
     :rename(rename) => @rename(rename)
+    :retag(tag, new_tag) => @retag(tag, new_tag)
   }
 }
 
@@ -103,6 +110,20 @@ fn Inventory.del(edit self, tag: [u8]) -> Answer {
   release(edit @symbols, ids)
   proof named_ids_are_counted(@assets)
   :deleted
+}
+
+fn Inventory.retag(edit self, tag: [u8], new_tag: [u8]) -> Answer {
+  claim is_right_retag(old self, self, tag, new_tag, result)
+  claim if result is :refused(_) { identical(self, old self) }
+
+  if field_refusal([tag, new_tag]) is some(reason) { return :refused(reason) }
+  ids = @assets.get(tag) else return :refused(:missing)
+  if new_tag == tag { return :retagged }
+  if @assets.has(new_tag) { return :refused(:taken) }
+
+  @assets.swap_remove(tag)
+  @assets.put(new_tag, ids)
+  :retagged
 }
 
 // Repeats a recorded change. Returns false, and changes nothing, if the record breaks R6.

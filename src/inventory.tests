@@ -93,6 +93,29 @@ test "a rename to the same label changes nothing, and is refused like any other"
   expect inventory.list() == two_assets().list()
 }
 
+test "a retag moves the asset, frees its old tag, and leaves labels with the same text alone" {
+  var inventory = two_assets()
+  expect inventory.step(:retag("a", "x")) == :retagged
+  expect inventory.step(:retag("x", "y")) == :retagged
+  expect inventory.get("y") == labels("x", "x", "y") and inventory.get("b") == labels("y", "x", "y")
+  expect inventory.get(each("a", "x")) fails :missing
+  expect inventory.list() == two_assets().list()
+  expect inventory.step(:put("a", labels("n", "x", "y"))) == stored(3, 1, 2)
+}
+
+test "a retag that's refused, or is to the same tag, changes nothing" {
+  var inventory = two_assets()
+  long = "n".repeat(256)
+  expect inventory.step(:retag("a", "a")) == :retagged
+  expect inventory.step(:retag("a", "b")) == :refused(:taken)
+  expect inventory.step(:retag("q", "b")) == :refused(:missing)
+  expect inventory.step(:retag("q", "q")) == :refused(:missing)
+  expect inventory.step(:retag("q", long)) == :refused(:long)
+  expect inventory.step(:retag(long, "a|b")) == :refused(:malformed)
+  expect inventory.list_assets() == two_assets().list_assets()
+  expect inventory.list() == two_assets().list()
+}
+
 fn recorded(tag: Str, labels: Labels, host: Id, model: Id, location: Id) -> Record {
   :put(tag, labels, Ids { host, model, location })
 }

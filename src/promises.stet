@@ -92,7 +92,32 @@ spec fn is_field_right(
   }
 }
 
-// The first two refusals of SPEC.md, in its order. Both come before `missing` and `full`.
+// R12. How full the table is plays no part.
+pub spec fn is_right_retag(
+  before: Inventory,
+  after: Inventory,
+  tag: [u8],
+  new_tag: [u8],
+  answer: Answer,
+) -> Bool {
+  if first_fault([tag, new_tag]) is some(reason) { return answer == :refused(reason) }
+  if not before.assets.has(tag) { return answer == :refused(:missing) }
+  if new_tag == tag { return answer is :retagged and identical(after, before) }
+  if before.assets.has(new_tag) { return answer == :refused(:taken) }
+  answer is :retagged and has_retagged(before, after, tag, new_tag)
+}
+
+// P7: the asset's identifiers move to the new tag. Every other asset stays, and every symbol.
+spec fn has_retagged(before: Inventory, after: Inventory, tag: [u8], new_tag: [u8]) -> Bool {
+  after.assets.get(new_tag) == before.assets.get(tag)
+    and not after.assets.has(tag)
+    and identical(after.symbols, before.symbols)
+    and every other: List<u8> {
+      other == tag or other == new_tag or after.assets.get(other) == before.assets.get(other)
+    }
+}
+
+// The first two refusals of SPEC.md, in its order. Both come before all the others.
 spec fn first_fault(given: [[u8]]) -> Refusal? {
   if any field in given { not fields.is_well_formed(field) } { return :malformed }
   if any field in given { field.size > 255 } { return :long }

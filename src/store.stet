@@ -224,7 +224,7 @@ pub fn Store.put(edit self, tag: [u8], labels: Labels) -> Ids {
       ids
     }
     :refused(reason) => fail reason
-    :deleted | :renamed(_) => panic("a put only stores")
+    :deleted | :renamed(_) | :retagged => panic("a put only stores")
   }
 }
 
@@ -283,7 +283,7 @@ pub fn Store.rename(edit self, selector: Selector, new_label: [u8]) -> Renamed {
       renamed
     }
     :refused(reason) => fail reason
-    :stored(_) | :deleted => panic("a rename only renames")
+    :stored(_) | :deleted | :retagged => panic("a rename only renames")
   }
 }
 
