@@ -33,6 +33,7 @@ spec fn parts_of(record: Record) -> [[u8]] {
         field.name,
       ]
     }
+    :retag(tag, new_tag) => ["retag", tag, new_tag]
   }
 }
 

@@ -34,6 +34,7 @@ pub type Record =
   | put(tag: [u8], labels: Labels, ids: Ids)
   | del(tag: [u8])
   | rename(rename: Rename, old_id: Id, new_id: Id)
+  | retag(tag: [u8], new_tag: [u8])
 
 pub type Inventory { assets: Map<List<u8>, Ids>, symbols: Symbols }
   // P1: every count equals the number of fields that name its identifier...
@@ -140,12 +141,14 @@ pub fn Inventory.replay(edit self, record: Record) -> Bool {
     has_renamed(old self, self, rename, new_id)
   }
 
+  claim if result and record is :retag(tag, new_tag) { has_retagged(old self, self, tag, new_tag) }
   claim @assets.size <= old @assets.size + 1
 
   match record {
     :put(tag, labels, ids) => @replay_put(tag, labels, ids)
     :del(tag) => @del(tag) is :deleted
     :rename(rename, old_id, new_id) => @replay_rename(rename, old_id, new_id)
+    :retag(tag, new_tag) => new_tag != tag and @retag(tag, new_tag) is :retagged
   }
 }
 

@@ -178,3 +178,18 @@ test "replay rejects a rename that can't follow the earlier records" {
   )
   expect inventory.list() == two_assets().list()
 }
+
+test "replay rejects a retag that can't follow the earlier records" {
+  var inventory = two_assets()
+  expect not inventory.replay(
+    each(
+      Record.retag("a", "a"),  // the same tag
+      :retag("q", "c"),        // a tag that no asset has
+      :retag("a", "b"),        // another asset's tag
+      :retag("a", ""),
+      :retag("a", "b\tc"),
+      :retag("a", "n".repeat(256)),
+    )
+  )
+  expect inventory.list_assets() == two_assets().list_assets()
+}

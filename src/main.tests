@@ -260,6 +260,33 @@ test "a rename that can't follow the earlier lines is damaged" with scenarios {
   })
 }
 
+test "recovery replays retags" with scenarios {
+  log = """
+    63280811 put|a|7|pc1|2|T14|3|HQ
+    63560814 put|b|8|pc2|2|T14|3|HQ
+    131603d0 retag|a|c
+    131703cf retag|b|a
+    131d03d3 retag|c|d
+    """  // The last line has no LF, so it's torn.
+  with_driver([("db/labels.log", log)], () => {
+    expect answers("assets\nlist\nput|b|n1|n2|n3\n")
+      == "a|pc2|T14|HQ\nc|pc1|T14|HQ\nend\n2|2|T14\n3|2|HQ\n7|1|pc1\n8|1|pc2\nend\nok 1 4 5\n"
+  })
+}
+
+test "a retag that can't follow the earlier lines is damaged" with scenarios {
+  (log, number) = each(
+    ("{own_log}131503cf retag|a|b\n131603d0 retag|a|c\n", 3),
+    ("{own_log}131403ce retag|a|a\n", 2),
+    ("{own_log}40d80721 put|b|1|x|2|y|3|z\n131503cf retag|a|b\n", 3),
+  )
+  with_driver([("db/labels.log", log)], () => {
+    expect run_command("db", input: "assets\n")
+      == CommandResult { exit_code: 3, stderr: "damaged line {number}\n" }
+    expect read_file("db/labels.log") == log
+  })
+}
+
 test "a folder or a log that can't be opened stops the driver" with scenarios {
   path = each("db", "db/labels.log/file")
   with_driver([(path, "not a folder")], () => {

@@ -199,6 +199,10 @@ pub spec fn can_follow(before: Inventory, record: Record) -> Bool {
       and rename.new_label != rename.selector.label
       and before.symbols.pairs(old_id, rename.selector.label)
       and may_have_id(before, rename, old_id, new_id)
+    :retag(tag, new_tag) => fields.is_valid(tag)
+      and fields.is_valid(new_tag)
+      and before.assets.has(tag)
+      and not before.assets.has(new_tag)  // So the two tags differ.
   }
 }
 
@@ -233,6 +237,7 @@ pub spec fn Record.is_valid(self) -> Bool {
     :del(tag) => fields.is_valid(tag)
     :rename(rename, _, _) =>
       fields.is_valid(rename.selector.label) and fields.is_valid(rename.new_label)
+    :retag(tag, new_tag) => fields.is_valid(tag) and fields.is_valid(new_tag)
   }
 }
 

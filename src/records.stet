@@ -36,6 +36,7 @@ pub fn encode(record: Record) -> List<u8> {
       new_label,
       if selector.field is some(field) { "|{field.name}" } else { "" },
     ])
+    :retag(tag, new_tag) => concat(["retag|", tag, "|", new_tag])
   }
 
   prove payload == payload_of(record) by { unfold parts_of(record).join("|") 8 }
@@ -76,6 +77,7 @@ pub fn decode(line: [u8]) -> Record? {
       rename = Rename { selector: Selector { label, field: try Field.parse(word) }, new_label }
       :rename(rename, try parse_id(old_id), try parse_id(new_id))
     }
+    ["retag", tag, new_tag] => :retag(tag, new_tag)
     else => none
   }
 }

@@ -35,6 +35,11 @@ test "a rename is written with its field, if it has one" {
   expect encode(record) == "{line}\n".bytes and decode(line) == record
 }
 
+test "a retag is written with its two tags" {
+  expect encode(:retag("a", "c")) == "131603d0 retag|a|c\n".bytes
+  expect decode("131603d0 retag|a|c") == Record.retag("a", "c")
+}
+
 test "the longest record just fits the limit" {
   text = "x".repeat(255)
   ids = Ids { host: 999_999_999, model: 999_999_999, location: 999_999_999 }
@@ -79,6 +84,9 @@ test "a good checksum doesn't excuse a wrong form" {
     "rename|1|x|2|y|",
     "rename|1|x|2|y|Host",
     "rename|1|x|2|y|host|model",
+    "retag|a",
+    "retag|a|b|",
+    "retag|a|b|host",
   )
   expect decode("{checksum(payload)} {payload}") is none
 }

@@ -58,6 +58,7 @@ spec fn has_applied(before: Inventory, after: Inventory, record: Record) -> Bool
     :put(tag, labels, ids) => has_stored(before, after, tag, labels, ids)
     :del(tag) => has_deleted(before, after, tag)
     :rename(rename, _, new_id) => has_renamed(before, after, rename, new_id)
+    :retag(tag, new_tag) => has_retagged(before, after, tag, new_tag)
   }
 }
 
