@@ -10,6 +10,7 @@ claim never uses files except [
   Store.put,
   Store.del,
   Store.rename,
+  Store.retag,
   Store.compact,
 ]
 

@@ -181,6 +181,61 @@ test "rename gives the first refusal that applies, and writes only if it changes
   })
 }
 
+test "assets are known by their new tags, across runs" with scenarios {
+  symbols = "1|1|web1\n2|2|T14\n3|2|HQ\n4|1|web2\nend\n"
+  with_driver(() => {
+    expect answers(
+      "put|pc1|web1|T14|HQ\nput|pc2|web2|T14|HQ\nlist\n"
+        + "retag|pc1|pc9\nget|pc9\nget|pc1\nlist\nassets\n"
+    )
+      == "ok 1 2 3\nok 4 2 3\n{symbols}"
+        + "ok\nweb1|T14|HQ\nerror missing\n{symbols}pc2|web2|T14|HQ\npc9|web1|T14|HQ\nend\n"
+    expect answers(
+      "get|pc9\nput|pc1|web3|X1|HQ\nretag|pc9|PC9\ncompact\nrename|T14|T16\nretag|pc2|HQ\nfind|HQ\n"
+    ) == "web1|T14|HQ\nok 5 6 3\nok\nok\nok 2 2\nok\n3|3|HQ\n"
+    expect answers(
+      "assets|T16\nretag|HQ|pc2\nget|pc2\ndel|PC9\n"
+        + "retag|PC9|pc9\nretag|pc1|PC9\nput|PC9|web4|X1|HQ\nlist\n"
+    )
+      == "HQ|web2|T16|HQ\nPC9|web1|T16|HQ\nend\nok\nweb2|T16|HQ\nok\n"
+        + "error missing\nok\nok 1 6 3\n1|1|web4\n2|1|T16\n3|2|HQ\n4|1|web2\n6|1|X1\nend\n"
+  })
+}
+
+test "retag gives the first refusal that applies, and writes only if the tag changes"
+    with scenarios {
+  (most, long) = ("n".repeat(255), "n".repeat(256))
+  cases: List<(Text, Text)> = [
+    ("retag|a|a", "ok"),
+    ("retag|q|q", "error missing"),
+    ("retag|x|z", "error missing"),
+    ("retag|a", "error malformed"),
+    ("retag|a|", "error malformed"),
+    ("retag|a|b|host", "error malformed"),
+    ("retag|a|b\tc", "error malformed"),
+    ("retag|q|{long}", "error long"),
+    ("retag|{long}|a", "error long"),
+    ("retag|{long}|", "error malformed"),
+  ]
+  with_driver(() => {
+    expect answers("put|a|x|x|y\n") == "ok 1 1 2\n"
+    for (line, answer) in cases { expect answers("{line}\n") == "{answer}\n" }
+    expect read_file("db/labels.log") == "40bb071c put|a|1|x|1|x|2|y\n"
+    expect answers("retag|a|{most}\nassets\n") == "ok\n{most}|x|x|y\nend\n"
+  })
+}
+
+test "a retag can't take another asset's tag until that one is deleted" with scenarios {
+  with_driver(() => {
+    _ = answers("put|a|x|x|y\nput|b|z|z|y\n")
+    log = read_file("db/labels.log")
+    expect answers("retag|a|b\nassets\nlist\n")
+      == "error taken\na|x|x|y\nb|z|z|y\nend\n1|2|x\n2|2|y\n3|2|z\nend\n"
+    expect read_file("db/labels.log") == log
+    expect answers("del|b\nretag|a|b\nassets\n") == "ok\nok\nb|x|x|y\nend\n"
+  })
+}
+
 test "recovery cuts a torn write, and ignores labels.tmp" with scenarios {
   with_driver(
     [("db/labels.log", "404506fc put|a|7|h|7|h|7|h\n1234abcd del|"), ("db/labels.tmp", "junk\n")],
@@ -349,7 +404,7 @@ fn random_operation(edit rng: random.Rng) -> Operation {
   tag = Tag.all[rng.below(Tag.all.size)]
   words = List.filled_by(3, _ => Word.all[rng.below(Word.all.size)])
   column = Column.all.get(rng.below(6))  // Half the time, there's none.
-  match rng.below(28) {
+  match rng.below(32) {
     0 => :compact
     1 => :get(tag)
     2 => :find(words[0])
@@ -358,6 +413,7 @@ fn random_operation(edit rng: random.Rng) -> Operation {
     11 => :assets
     12 => :assets_naming(words[0], column)
     13..=18 => :rename(words[0], words[1], column)
+    19..=22 => :retag(tag, Tag.all[rng.below(Tag.all.size)])
     else => :put(tag, words[0], words[1], words[2])
   }
 }
@@ -759,6 +815,8 @@ test "no kind of line needs more memory, or gets another answer, for being huge"
     ("rename|~|~|location", "x", "long"),
     ("rename|~|~|~", "x", "malformed"),
     ("rename|~|y|host|~", "x", "malformed"),
+    ("retag|~|~", "x", "long"),
+    ("retag|~|y|~", "x", "malformed"),
     ("list~", " ", "malformed"),
   )
   huge = line.replace("~", filler.repeat((2 << 20) / filler.size))

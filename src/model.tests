@@ -16,6 +16,7 @@ pub type Operation =
   | assets
   | assets_naming(Word, Column?)
   | rename(Word, Word, Column?)
+  | retag(Tag, Tag)
   | compact
 
 pub fn Operation.line(self) -> Text {
@@ -28,6 +29,7 @@ pub fn Operation.line(self) -> Text {
     :assets => "assets\n"
     :assets_naming(word, column) => "assets|{word.name}{suffix(column)}\n"
     :rename(word, new_word, column) => "rename|{word.name}|{new_word.name}{suffix(column)}\n"
+    :retag(tag, new_tag) => "retag|{tag.name}|{new_tag.name}\n"
     :compact => "compact\n"
   }
 }
@@ -68,6 +70,7 @@ pub fn Model.answer(edit self, operation: Operation) -> Text {
       if tags.is_empty() { "error missing\n" } else { @asset_lines(tags) }
     }
     :rename(word, new_word, column) => @rename(word, new_word, column)
+    :retag(tag, new_tag) => @retag(tag, new_tag)
     :compact => "ok\n"
   }
 }
@@ -116,6 +119,16 @@ fn Model.rename(edit self, word: Word, new_word: Word, column: Column?) -> Text 
   }
 
   "ok {id} {places.size}\n"
+}
+
+fn Model.retag(edit self, tag: Tag, new_tag: Tag) -> Text {
+  if not @fields.any(field => field.tag == tag) { return "error missing\n" }
+  if new_tag != tag and @fields.any(field => field.tag == new_tag) { return "error taken\n" }
+  for edit field in @fields {
+    if field.tag == tag { field.tag = new_tag }
+  }
+
+  "ok\n"
 }
 
 fn Model.symbol_line(self, of: Field) -> Text {

@@ -70,6 +70,10 @@ fn perform(edit store: Store, line: [u8], print: fn([u8])) {
     ["rename", label, new_label, field] => {
       print(renamed_line(store.rename(confined(label, field), new_label)))
     }
+    ["retag", tag, new_tag] => {
+      store.retag(tag, new_tag)
+      print("ok\n")
+    }
     ["compact"] => {
       store.compact()
       print("ok\n")

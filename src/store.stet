@@ -6,7 +6,7 @@ import io
 import system
 import ./inventory {
   Asset, Ids, Inventory, Labels, Record, Refusal, Rename, Renamed, Selector, can_follow, has_record,
-  is_right_del, is_right_put, is_right_rename,
+  is_right_del, is_right_put, is_right_rename, is_right_retag,
 }
 import ./records
 import ./symbols { Symbol }
@@ -285,6 +285,34 @@ pub fn Store.rename(edit self, selector: Selector, new_label: [u8]) -> Renamed {
     :refused(reason) => fail reason
     :stored(_) | :deleted | :retagged => panic("a rename only renames")
   }
+}
+
+// Gives an asset a tag that no other has, and returns once the change is on the disk. If the two
+// tags are the same, it writes nothing.
+pub fn Store.retag(edit self, tag: [u8], new_tag: [u8]) {
+  claim if succeeds and new_tag != tag {
+    io.Appender.sync returned _ and has_saved(old self, self, :retag(tag, new_tag))
+  }
+
+  claim before io.Appender.sync(_) { io.Appender.add returned _ }
+  claim never uses files except [Store.append]
+  claim if succeeds {
+    old @log is not none and is_right_retag(old @inventory, @inventory, tag, new_tag, :retagged)
+  }
+
+  claim if fails Refusal(reason) {
+    is_right_retag(old @inventory, @inventory, tag, new_tag, :refused(reason))
+  }
+
+  claim if fails Refusal or new_tag == tag {
+    identical(self, old self) and Store.append never called
+  }
+
+  claim if fails io.Error { @log is none and (old @log is none or Store.append failed _) }
+
+  @check_open()
+  if @inventory.step(:retag(tag, new_tag)) is :refused(reason) { fail reason }
+  if new_tag != tag { @append(:retag(tag, new_tag)) }
 }
 
 // R3: the log has gained this record's line and nothing else, and all of it is synced.

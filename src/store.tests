@@ -35,6 +35,15 @@ test "a rename adds one record for all of its assets, which compact turns into p
   expect log_text() == "404206fd put|a|7|h|3|m|7|h\n403e0703 put|b|1|n|3|m|2|r\n"
 }
 
+test "a retag adds one record, which compact turns into a put" {
+  write_log(first_line)
+  var store = Store.open("db")
+  store.retag("a", "b")
+  expect log_text() == "{first_line}131503cf retag|a|b\n"
+  store.compact()
+  expect log_text() == "405206fd put|b|7|h|7|h|7|h\n"
+}
+
 test "what was answered survives a power cut" {
   var store = Store.open("new/db")
   _ = store.put("a", labels("x", "x", "y"))
@@ -75,6 +84,7 @@ test "after a failed write, the store answers nothing until it's opened again" {
   expect store.list() fails io.Error { reason: :closed, .. }
   expect store.assets() fails io.Error { reason: :closed, .. }
   expect store.rename(Selector { label: "h" }, "h") fails io.Error { reason: :closed, .. }
+  expect store.retag("a", "a") fails io.Error { reason: :closed, .. }
   expect store.del("a") fails io.Error { reason: :closed, .. }
   expect store.put("", labels("x", "y", "z")) fails io.Error { reason: :closed, .. }
 
