@@ -425,7 +425,8 @@ fn state_after(operations: [Operation]) -> Text {
   model.answer_all(read_all)
 }
 
-// P4. The simulation kills the driver, cuts the power or fails the disk at each file operation.
+// P4 and P8. The simulation kills the driver, cuts the power or fails the disk at each file
+// operation.
 test "whatever fails, every answered change is kept, and the next wholly or not at all"
     with scenarios {
   operations: List<Operation> = each(
@@ -438,6 +439,7 @@ test "whatever fails, every answered change is kept, and the next wholly or not 
       :rename(:q, :r, none),    // a merge
       :rename(:r, :s, none),    // a takeover
     ],
+    [:put(:a, :p, :p, :q), :put(:b, :r, :p, :q), :retag(:a, :c), :retag(:b, :a)],
   )
 
   with_driver(() => {
@@ -455,7 +457,7 @@ fn check_recovery(operations: [Operation], result: CommandResult) -> Bool {
 
   // What a failed sync has lost in compact's labels.tmp needs no help.
   has_unsaved_record = operations.get(answered)
-      is some(:put(_, _, _, _) | :del(_) | :rename(_, _, _))
+      is some(:put(_, _, _, _) | :del(_) | :rename(_, _, _) | :retag(_, _))
     and main_host().edit_disk(disk => disk.has_lost_writes())
   if has_unsaved_record {
     // Only the chain in NOTES.md may get here. Each try at the cut begins by asking for the size.
@@ -525,11 +527,11 @@ test "a change that can't be written isn't answered, and stops the driver" with 
     driver.type_text("put|a|x|x|y\n")
     expect becomes_true(1s, () => driver.stdout() == "ok 1 1 2\n")
     set_disk_fault(each(DiskFault.full, DiskFault.error))
-    driver.type_text(each("put|b|z|z|z\nlist\n", "rename|x|z\nlist\n"))
+    driver.type_text(each("put|b|z|z|z\nlist\n", "rename|x|z\nlist\n", "retag|a|b\nlist\n"))
     expect driver.wait_for_exit(1s) == 1
     expect driver.stdout() == "ok 1 1 2\n" and driver.stderr().starts_with("storage: ")
     set_disk_fault(:ok)
-    expect answers("list\n") == "1|2|x\n2|1|y\nend\n"
+    expect answers("list\nassets\n") == "1|2|x\n2|1|y\nend\na|x|x|y\nend\n"
   })
 }
 
@@ -551,6 +553,17 @@ test "two drivers that rename each other's labels take turns" with scenarios {
       "db",
       first_input: "put|a|x|x|y\nrename|y|x\nassets\n",
       second_input: "put|b|x|y|y\nrename|x|z|host\nassets\n",
+    )
+  )
+}
+
+test "two drivers that retag to the same tag take turns" with scenarios {
+  with_driver(
+    () => check_concurrent(
+      "db",
+      "db",
+      first_input: "put|a|x|x|y\nretag|a|c\nassets\n",
+      second_input: "put|b|z|z|y\nretag|b|c\nassets\n",
     )
   )
 }
@@ -614,7 +627,7 @@ test "compact leaves a restored log alone, and the next start recovers from it" 
   })
 }
 
-test "a put or a rename leaves a restored log alone" with scenarios {
+test "a put, a rename or a retag leaves a restored log alone" with scenarios {
   restore = each(
     Restore.move_over(same_size_log),
     Restore.copy_over(backup),
@@ -624,7 +637,7 @@ test "a put or a rename leaves a restored log alone" with scenarios {
     driver = start_with_asset()
     restore.perform()
     restored = read_file("db/labels.log")
-    expect finish(driver, each("put|b|x|y|w\n", "rename|x|w\n")) == refused
+    expect finish(driver, each("put|b|x|y|w\n", "rename|x|w\n", "retag|a|b\n")) == refused
     expect read_file("db/labels.log") == restored
   })
 }

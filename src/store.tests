@@ -254,6 +254,30 @@ test "a power cut in a rename leaves it there for all of its assets or for none"
   expect count == 3 or (not is_answered and reopened.find(long).count == 3)
 }
 
+// With the long tag, the record spans two sectors.
+test "a power cut in a retag leaves the asset with just one of its two tags" {
+  write_log_of_size(400)
+  var store = Store.open("db")
+  symbols = store.list().map(symbol => (symbol.id, symbol.count))
+  new_tag = "n".repeat(each(1, 255))
+  Fs.power_loss_after = each(0..=4)
+  is_answered = {
+    store.retag("a", new_tag)
+    true
+  } catch io.Error(_) {
+    false
+  }
+
+  Disk.restart(each(0..40))
+  _ = take store
+
+  reopened = Store.open("db")
+  is_retagged = is_answered or reopened.assets().any(asset => asset.tag == new_tag)
+  expect reopened.get(if is_retagged { new_tag[..] } else { "a" }) == labels("h", "h", "h")
+  expect reopened.get(if is_retagged { "a" } else { new_tag[..] }) fails :missing
+  expect reopened.list().map(symbol => (symbol.id, symbol.count)) == symbols
+}
+
 test "every spelling of a folder opens the same store" {
   write_log(first_line)
   spellings: List<Path> = ["db/", "./db", "db/.", "db/../db"]
@@ -332,11 +356,12 @@ test "a store keeps others out of its folder exactly as long as it answers" {
   write_log(first_line)
   var store = Store.open("db")
   Fs.failing_changes = [each(0..=12), each(0..2)]
-  match each(0..5) {
+  match each(0..6) {
     0 => _ = store.put("b", labels("x", "y", "z"))
     1 => store.del("a")
     2 => store.del("absent")
     3 => _ = store.rename(Selector { label: "h" }, "x")
+    4 => store.retag("a", "b")
     else => store.compact()
   } catch _ {}
 
