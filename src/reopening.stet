@@ -61,6 +61,10 @@ pub fn steps_alike(edit a: Inventory, edit b: Inventory, change: Change) -> Bool
     if change is :rename(rename) and answer is :renamed(renamed) and renamed.count > 0 {
       stay_the_same(old a, old b, a, b, :rename(rename, renamed.old_id, renamed.new_id))
     }
+
+    if change is :retag(tag, new_tag) and answer is :retagged and new_tag != tag {
+      stay_the_same(old a, old b, a, b, :retag(tag, new_tag))
+    }
   }
 
   is_alike
@@ -80,6 +84,7 @@ pub fn replay_repeats_step(
     (:del(tag), :deleted) => :del(tag)
     (:rename(rename), :renamed(renamed)) if renamed.count > 0 =>
       :rename(rename, renamed.old_id, renamed.new_id)
+    (:retag(tag, new_tag), :retagged) if new_tag != tag => :retag(tag, new_tag)
     else => return true  // It changed nothing, so there's no record.
   }
 

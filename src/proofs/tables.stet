@@ -77,6 +77,11 @@ proof fn stay_the_same(
     return
   }
 
+  if record is :retag(tag, new_tag) {
+    retags_alike(a, b, next_a, next_b, tag, new_tag)
+    return
+  }
+
   prove next_a.assets == next_b.assets
   prove every tag, ids in next_a.assets {
     have_same_labels(next_a.symbols, next_b.symbols, ids)
@@ -90,6 +95,22 @@ proof fn stay_the_same(
   }
 
   assets_decide_symbols(next_a, next_b)
+}
+
+proof fn retags_alike(
+  a: Inventory,
+  b: Inventory,
+  next_a: Inventory,
+  next_b: Inventory,
+  tag: [u8],
+  new_tag: [u8],
+) {
+  require is_same_table(a, b),
+    has_retagged(a, next_a, tag, new_tag),
+    has_retagged(b, next_b, tag, new_tag)
+  claim is_same_table(next_a, next_b)
+
+  prove every other: List<u8> { next_a.assets.get(other) == next_b.assets.get(other) }
 }
 
 spec fn is_part_of(part: Inventory, whole: Inventory) -> Bool {
