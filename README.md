@@ -100,7 +100,7 @@ A call fails with a `Refusal` or an `io.Error`, and `open` with `Damaged` or an 
 **Where the proofs stop.** Each is about one call, and none is about a crash. They end at the calls of Stet's `io` library, and suppose that nothing else changes the log while it's read. No claim joins them across runs, by saying that opening gives back the table that the last run had. So the steps of P5 are proved, but P5 as a whole is only tested. Those steps are claims on small functions that make the real calls, so they only mean something as long as those functions do.
 
 ## What's only tested
-- A kill, also during compact or recovery, keeps every answered change, and the one under way wholly or not at all, even a rename of many assets (P4). A retagged asset is left with just one of its two tags (P8). So does a power cut or a disk failure, with one exception that NOTES.md explains. If a record's sync fails and it isn't cut off, which takes a kill or a second failure too, the log needs `compact`. The tests show that the log is safe again after that.
+- A kill, also during compact or recovery, keeps every answered change, and the one under way wholly or not at all, even a rename of many assets (P4). It leaves a retagged asset with just one of its two tags (P8). The same goes for a power cut or a disk failure, with one exception that NOTES.md explains. If a record's sync fails and it isn't cut off, which takes a kill or a second failure too, the log needs `compact`. The tests show that the log is safe again after that.
 - Reopening and compacting never change later answers (P5). The driver is compared with a plain model.
 - That the lines which compact encodes reach labels.tmp, and that opening and compacting succeed on a disk that works, also after the log was read, linked to, given other permissions or removed.
 - That a restored log stays as it was, whichever of compact's file operations the restore comes before, except the rename itself.
