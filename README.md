@@ -69,43 +69,49 @@ fn main() {
 A call fails with a `Refusal` or an `io.Error`, and `open` with `Damaged` or an `io.Error`. After an `io.Error` the store is closed, so open a new one. The step function is `Inventory.step`, in src/inventory.stet, and uses no files.
 
 ## What's proved
+The proofs are about the library. The driver's reading and printing, and what a crash leaves, are only tested. R1, P1 and so on are SPEC.md's rules and promises.
+
 **The table in memory** (src/promises.stet)
-- After any step or replayed record, each count equals the number of fields that name its identifier, and each named identifier has a symbol (P1). No symbol has a count of zero, no label has two identifiers, and every tag and label is a valid field.
-- Step accepts a well-formed put within the field limit exactly when its tag exists or there are fewer than 1,000,000 assets. A refusal changes nothing (P2).
-- A refused put, del, get, find, assets, rename or retag gives the first reason that applies: `malformed`, `long`, `missing`, and then `taken` or `full`.
-- Each new label of a put gets exactly R2's identifier, never a live one, and an existing label keeps its own (P3).
-- Step always answers, given enough memory, so identifiers never run out. The table remembers a free identifier at most once, however often it's reused.
-- After a put, get returns its labels, and after a del the asset is gone. Neither changes what another asset reads back. Find returns a label's identifier and true count.
-- List gives every symbol once, by ascending identifier, with its label and its true count.
-- Assets gives each asset that's asked for once, in bytewise tag order, with its labels, and no other (R9). With a valid label, it's refused only if there's no such asset.
-- A rename of valid labels is accepted exactly when it matches a field, however full the table is. It makes each of those fields name the new label, and leaves every tag, and every other field's label and identifier, as they were. It answers with R11's identifier and the number of fields changed. A rename of a label to itself changes nothing (R10).
-- The assets that read back differently after a rename to another label are exactly those that assets listed for the same label and field (P6, in src/renaming.stet).
-- A retag of valid tags is accepted exactly when an asset has the old tag and no other has the new one, however full the table is. The asset then reads back under the new tag with the same labels and identifiers, and the old tag is free (P7). Every other asset stays as it was, and list and find answer as before. A retag to the same tag changes nothing (R12).
-- Replay accepts a decoded record exactly when R6 allows it, and then stores the identifiers that it has.
+- A label's count is always the number of fields that name it, and its identifier is in use exactly as long as a field does (P1). No label has two identifiers, and every tag and label is a valid field.
+- A put of valid fields is accepted exactly when its tag exists or there are fewer than 1,000,000 assets (P2).
+- A refusal changes nothing, and gives the first reason that applies: `malformed`, `long`, `missing`, and then `taken` or `full`.
+- In a put, each new label gets the least identifier that's free, as R2 says, and an existing label keeps its own (P3).
+- A change to the table always gets an answer, given enough memory. Identifiers never run out, and reusing one doesn't make the list of free ones grow.
+- After a put, get returns its labels, and after a del the asset is gone. Neither changes another asset.
+- Find gives a label's identifier and true count. List gives those for every label, once each, by ascending identifier.
+- Assets gives just the assets that were asked for, once each, in bytewise tag order, with their labels (R9). It refuses a valid label only if no asset matches.
+- A rename of valid labels is accepted exactly when it matches a field, however full the table is. It changes every field that it matches and nothing else of any asset, and answers with R11's identifier and the number of fields changed. A rename of a label to itself changes nothing (R10).
+- A rename to another label changes exactly the assets that `assets` listed for the same label and field (P6, in src/renaming.stet).
+- A retag of valid tags is accepted exactly when an asset has the old tag and no other has the new one, however full the table is. The asset keeps its labels and identifiers, and the old tag is free (P7). No other asset changes, and list and find answer as before. A retag to the same tag changes nothing (R12).
+- Recovery accepts a record exactly when R6 allows it, and uses the identifiers that were recorded.
 
 **The log's lines** (src/format.stet)
-- A record is written as SPEC.md says, with its Adler-32. A valid one is a single line of at most `max_line_bytes`, and reads back as the same record.
-- A line is read as a record only if it's exactly that record's line. No line makes decoding or replaying panic.
+- A change is written as the one line that SPEC.md gives, with its checksum, and reads back as the same change.
+- No other line is read as that change, and no line makes decoding or replaying panic.
 
 **The store** (src/store.stet)
-- An open store gives the table's answers. A put, a del, a rename to another label or a retag to another tag succeeds only after it has appended the line of that change, and nothing else, and then synced (R3). It writes the LF only once every earlier 512-byte sector of the line is synced. A refusal, a listing, a rename of a label to itself or a retag to the same tag writes nothing, and a failed write or sync closes the store.
-- Opening takes the folder's lock, and then replays the complete lines of labels.log in order, from an empty table. It cuts only what follows the last LF, and only once every line is accepted. `damaged line N` means that line N is the first that breaks R6, and then nothing is cut (R4 to R6).
-- Compact encodes one valid record for each asset, in bytewise tag order, and leaves the table alone. It renames labels.tmp over the log only once all of them are encoded and that file is synced, and succeeds only after it has then synced the folder (R7). Later changes go to the new log.
-- Compact renames only if its last look at labels.log, taken after it wrote labels.tmp, found nothing, or the file that the store has open with the length that the store left (R8). It succeeds only if the log that it then opens is the file that it saw as labels.tmp, with the same length.
+- An open store gives the table's answers.
+- A change succeeds only after its line, and nothing else, has been appended and synced (R3). The LF is written only once every earlier 512-byte sector of the line is synced. A failed write or sync closes the store.
+- A refusal, a listing, a rename of a label to itself or a retag to the same tag writes nothing.
+- Opening takes the folder's lock, and then replays the complete lines of labels.log in order, from an empty table. Only if all are accepted does it cut anything off, and then just what follows the last LF. In `damaged line N`, N is the first line that breaks R6 (R4 to R6).
+- Compact makes one record for each asset, in bytewise tag order, and leaves the table alone. It then syncs labels.tmp, renames it over the log and syncs the folder, in that order (R7). Later changes go to the new log. That the records reach labels.tmp is only tested.
+- After it has written labels.tmp, compact looks at labels.log again, and renames only if that's absent, or is still the store's own file with the same length (R8). After the rename, it succeeds only if the log is the file that it saw as labels.tmp, with the same length. Neither check looks at the contents.
 
 **Reopening and compacting** (src/reopening.stet)
-- Replaying the record of a change has the same effect as the change. Replaying the records that compact encodes gives the same assets and symbols, and none is rejected.
-- Two tables with the same assets and symbols give the same answers, and are still the same after any change.
+- Replaying a change's record has the same effect as the change.
+- Replaying the records that compact makes gives back the same assets, labels and identifiers.
+- Two tables with the same assets, labels and identifiers give the same answers, now and after any change.
 
-**Where the proofs stop.** Each is about one call, and none is about a crash. They end at the calls of Stet's `io` library, and suppose that nothing else changes the log while it's read. No claim joins them across runs, by saying that opening gives back the table that the last run had. So the steps of P5 are proved, but P5 as a whole is only tested. Those steps are claims on small functions that make the real calls, so they only mean something as long as those functions do.
+These are the steps of P5, that reopening or compacting never changes a later answer. They're proved of small functions that make the same calls to the table as the store does. No proof joins them through the file, from one run to the next, so P5 as a whole is only tested.
+
+**Where the proofs stop.** Each is about one call, and none is about a crash or a second program. They trust Stet's `io` library, and suppose that nothing else changes the log while it's read. A change is proved to be appended to the file that the store has open, but not that this is still labels.log, or still holds what the store left there. So it isn't proved that a put, a del, a rename or a retag notices a restored log. One can miss a copy of the same length, and then spoil it (see REVIEWS.md).
 
 ## What's only tested
 - A kill, also during compact or recovery, keeps every answered change, and the one under way wholly or not at all, even a rename of many assets (P4). It leaves a retagged asset with just one of its two tags (P8). The same goes for a power cut or a disk failure, with one exception that NOTES.md explains. If a record's sync fails and it isn't cut off, which takes a kill or a second failure too, the log needs `compact`. The tests show that the log is safe again after that.
 - Reopening and compacting never change later answers (P5). The driver is compared with a plain model.
 - That the lines which compact encodes reach labels.tmp, and that opening and compacting succeed on a disk that works, also after the log was read, linked to, given other permissions or removed.
-- That a restored log stays as it was, whichever of compact's file operations the restore comes before, except the rename itself.
+- That a restored log stays as it was, whichever of compact's file operations the restore comes before, except the rename itself. Also that a put, a rename or a retag after a restore stops with `storage`. Both are for a backup that's moved into place, or has another length.
 - The driver: splitting its input, shortening a huge line (it's proved only that shortening one field keeps its verdict), refusing an unknown operation, a wrong field count or a wrong FIELD, printing answers, and exit codes.
-- That a put, a rename or a retag stops with `storage` once the log has been restored.
 - Two drivers on one folder take turns. A store that has failed lets go of its folder, and one whose folder is moved keeps to it.
 
 ## Size
