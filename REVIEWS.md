@@ -39,3 +39,37 @@ The documents allow each of these, or don't rule it out.
 4. **Renaming many hosts one at a time is slow with FIELD, and slows every start until compact** (README.md, "Size"). On a full table, 2,000 of `rename|OLD|NEW|host`, each changing one asset, take 10 seconds, and add 9 to each start. Without FIELD they take under half a second. At that rate, moving 100,000 hosts to a new domain takes 8 minutes, and each start nearly as long. `assets|TEXT` costs about as much for each call.
 5. **`touch db/labels.log` can stop a running driver.** If it has appended nothing since it started or compacted, its next retag stops with `storage`, though the log holds the same bytes. Nothing is lost.
 6. **A snapshot made by `cp -al db snap` shares its log with db.** A driver on snap waits while one runs on db, though they're different folders.
+
+## 2027-01-06, second review, of 89a5af2
+The code is the same as in the review above, so its two bugs and six gaps still stand. I looked where it didn't.
+
+### What I tried
+Apart from the bug and the gaps below, nothing went wrong.
+- Failed syncs and other disk errors, on the built driver: 1,242 runs under strace, each with an error or a kill at one file call of a run that cuts a torn write, makes every kind of change and compacts twice. Every answered change was kept, and no failed sync was answered. Also limits on file size and on open files, and 3,000 compacts in one run.
+- The library, in tests that I didn't commit, on Stet's simulated disk: a power cut at each step of such a run and another in the recovery after it, deadlines, and four tasks on one folder. That was 12,472 runs. No real power was cut.
+- A longer or a shorter backup, copied or moved into place after each of 78 file calls, and during the recovery of a full table. It was spoiled or lost only in the instants that README.md names.
+- Slow readers, sockets, terminals and non-blocking pipes, and a signal or a reset connection in the middle of a line.
+- A log of 4.5 GB (14 seconds to open), a torn write of 5 GB, and full tables with tags in awkward orders, widely spaced identifiers, or 3,000,000 assets deleted and replaced.
+- ACLs, owners and odd modes through compact, a store inside another, and paths with links and `..`.
+
+### Bugs
+**1. Compact undoes a change of permissions that's made while it runs (minor).** With 1,000,000 assets in `db`, and a log of mode 644:
+
+    echo compact | tmp/main db &
+    until [ -s db/labels.tmp ]; do :; done
+    chmod 600 db/labels.log
+    wait
+    stat -c %a db/labels.log
+
+- Right: 600. NOTES.md says "Compact's new log has the old one's permissions", and R8 and README.md allow a change of permissions under a running driver.
+- Seen: `ok`, and 644, every time. So a log that was just made private is readable by all again, with no warning. Permissions that were just granted are lost too: 600 changed to 660 comes back as 600.
+- It isn't just an instant: with short fields, there's about a third of a second in which to hit it.
+
+### Gaps for the owner to decide
+The documents allow each of these, or don't rule it out.
+1. **Damage at the end of the log erases answered changes, with no warning and no copy** (R5). I zeroed the last 4,096 bytes of a log of 1,000 puts. The next start, for a mere `find`, had 863 assets, cut the rest off and exited 0. No record is that long, so it wasn't one torn write. One flipped bit in the last LF loses the last change in the same way, and a log whose LFs were turned into CRs is emptied.
+2. **A driver that starts while a backup is still being copied in spoils it.** I wrote the first 64 KB of a backup to labels.log, ran a `get`, and then wrote the rest. The `get` answered `error missing` for an asset in the backup, and its start cut off the half line as a torn write. The next start said `damaged line 1653`. "Restoring a backup" says to stop the driver, but not that none may start, or that it's safer to copy beside the log and then `mv`.
+3. **The "instant" in "Restoring a backup" can be hit on a busy driver.** Of 1,000 plain `cp backup db/labels.log` under a driver that was taking puts, 8 left the restored log changed. The driver stopped with `storage`, as it does when the log is unharmed. In 7, the next start had an asset that wasn't in the backup, with no warning.
+4. **Input that's cut short can change the wrong asset** (SPEC.md: the last line may lack its LF). If the sender of `del|pc10` dies after `del|pc1`, the driver deletes pc1, answers `ok` and exits 0.
+5. **A driver that's waiting for the lock keeps to the old folder too.** This widens gap 2 above. After `mv db db.old; mv backup db`, the waiting driver opened the old inventory and answered a put with `ok`, and db doesn't have it.
+6. **A folder named through one that's absent isn't created.** With no `new`, `tmp/main new/../db` stops with `storage` and "access is denied", and blames package.stet. It works after `mkdir -p new/../db`.
