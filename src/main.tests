@@ -286,6 +286,39 @@ test "a damaged line stops the driver" with scenarios {
   })
 }
 
+const two_puts = "7d960919 put|pc1|3|web1|1|T14|2|HQ\n7dc6091c put|pc2|4|web2|1|T14|2|HQ\n"
+
+// The longest record that there can be, without its LF.
+fn longest_record() -> Text {
+  (tag, h, m, l) = ("t".repeat(255), "h".repeat(255), "m".repeat(255), "l".repeat(255))
+  "0877be18 put|{tag}|999999997|{h}|999999998|{m}|999999999|{l}"
+}
+
+test "an end that's longer than any record is a damaged line, and isn't cut off" with scenarios {
+  (log, number) = each(
+    (two_puts + "\0".repeat(4096), 3),
+    (two_puts.repeat(20).replace("\n", "\r"), 1),
+    (two_puts + longest_record() + "\0\0", 3),
+    (two_puts + "25670515 retag|pc1|pc2\n0b7502b7 del|pc2\n" + "x".repeat(1200), 3),
+  )
+  with_driver([("db/labels.log", log), ("db/labels.tmp", "junk\n")], () => {
+    for input in ["find|HQ\n", "compact\nassets\n"] {
+      expect run_command("db", input: input)
+        == CommandResult { exit_code: 3, stderr: "damaged line {number}\n" }
+    }
+
+    expect read_file("db/labels.log") == log and read_file("db/labels.tmp") == "junk\n"
+  })
+}
+
+test "the longest record is a torn write if its LF was lost" with scenarios {
+  with_driver([("db/labels.log", two_puts + longest_record() + "\0")], () => {
+    expect answers("find|HQ\nput|pc3|web3|X1|HQ\n") == "2|2|HQ\nok 5 6 2\n"
+    expect answers("retag|pc3|pc1\nassets\n")
+      == "error taken\npc1|web1|T14|HQ\npc2|web2|T14|HQ\npc3|web3|X1|HQ\nend\n"
+  })
+}
+
 test "recovery replays renames with their recorded identifiers" with scenarios {
   log = """
     cc380cde put|a|7|pc1|2|unknown|2|unknown
