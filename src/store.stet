@@ -60,6 +60,14 @@ pub fn Store.open(path: Path) -> Store {
   }
 
   claim before io.Appender.cut_to(_, size) { last replay_log returned end and size == end }
+
+  // The harm to rule out: a start erases more than one interrupted write can have left.
+  claim before io.Appender.cut_to(log, size) {
+    every contents: List<u8> {
+      if io.holds(log.file.name, contents) { contents.size - size <= 1067 }
+    }
+  }
+
   claim if succeeds {
     result.log is some(log)
       and log.appender.synced_size == log.appender.size
@@ -95,12 +103,13 @@ fn replay_log(file: io.File, edit inventory: Inventory) -> Int {
     }
   }
 
-  // R5: all of them are accepted, and only what follows the last LF is left over.
+  // R5: all of them are accepted, and only what follows the last LF is left over, which is short.
   claim every contents: List<u8> {
     if succeeds and io.holds(file.name, contents) {
       lines = contents.parts('\n')
       Inventory.replay.calls.size == lines.size - 1
         and result == contents.size - lines[lines.size - 1].size
+        and contents.size - result <= 1067
     }
   }
 
