@@ -12,7 +12,7 @@ Overwriting it, as a put would, lets one mistyped tag erase a machine with the a
 4. A well-formed put is refused only when it's for a new asset and the table is full, and a full table never refuses a rename or a retag. A refusal changes nothing.
 5. A change that was answered is never lost, and one that was interrupted is there wholly or not at all. So a rename is there for all of its assets or for none.
 6. Reopening or compacting never changes a later answer.
-7. A damaged log is reported, and never repaired, cut or guessed at.
+7. A damaged log is reported, and never repaired, cut or guessed at. A start never cuts more than 1,067 bytes off the log.
 8. Within the limits that README.md gives, compact never overwrites a log that someone else has put in place, cut or added to.
 9. On a working disk, compact of a log that only this store has changed succeeds.
 10. A rename changes every field that it matches, and no other. Beforehand, `assets` with the same label and field lists exactly the assets that it matches.

@@ -36,6 +36,9 @@ A library that stores the hostnames, models and locations of an inventory's asse
 
 A driver from before `retag` calls its record damaged, so run `compact` before you go back to one.
 
+## A damaged log
+A start cuts off up to 1,067 bytes after the log's last LF, since a crash can leave that much of a record. **Damage at the end that's so short passes for a torn write,** and the changes in it are lost with no warning. If there's more, or a complete line is damaged, the driver prints `damaged line N`, exits with 3 and changes nothing.
+
 ## Restoring a backup
 **Stop the driver before you restore `labels.log`.** If you don't, the next put, del, rename, retag or compact that would write stops with `storage` and leaves the restored log alone, and the next start recovers from it. That check has limits:
 - Compact looks at which file the log is and how long it is, and doesn't read it. So it misses an overwrite in place that keeps the length.
@@ -93,7 +96,7 @@ The proofs are about the library. The driver's reading and printing, and what a 
 - An open store gives the table's answers.
 - A change succeeds only after its line, and nothing else, has been appended and synced (R3). The LF is written only once every earlier 512-byte sector of the line is synced. A failed write or sync closes the store.
 - A refusal, a listing, a rename of a label to itself or a retag to the same tag writes nothing.
-- Opening takes the folder's lock, and then replays the complete lines of labels.log in order, from an empty table. Only if all are accepted does it cut anything off, and then just what follows the last LF. In `damaged line N`, N is the first line that breaks R6 (R4 to R6).
+- Opening takes the folder's lock, and then replays the complete lines of labels.log in order, from an empty table. Only if all are accepted does it cut anything off, and then just what follows the last LF, which is at most 1,067 bytes. In `damaged line N`, N is the first line that breaks R6, or else a longer end than that (R4 to R6).
 - Compact makes one record for each asset, in bytewise tag order, and leaves the table alone. It then syncs labels.tmp, renames it over the log and syncs the folder, in that order (R7). Later changes go to the new log. That the records reach labels.tmp is only tested.
 - After it has written labels.tmp, compact looks at labels.log again, and renames only if that's absent, or is still the store's own file with the same length (R8). After the rename, it succeeds only if the log is the file that it saw as labels.tmp, with the same length. Neither check looks at the contents.
 

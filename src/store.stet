@@ -15,7 +15,7 @@ const log_name = "labels.log"
 const draft_name = "labels.tmp"
 const sector_bytes = 512  // The least that a disk writes at once.
 
-// The first line of the log that breaks R6, counting from 1.
+// The first line of the log that breaks R5 or R6, counting from 1.
 pub data Damaged { line_number: Int }
 
 Damaged is Shown {
@@ -116,7 +116,8 @@ fn replay_log(file: io.File, edit inventory: Inventory) -> Int {
   claim if succeeds { Inventory.replay never returned false }
   claim before Inventory.replay(_, _) { Inventory.replay never returned false }
 
-  // R6: a line is only called damaged if it's complete, and spells no record that could follow.
+  // R5 and R6: a line is only called damaged if it spells no record that could follow, or if it has
+  // no LF and is too long for a torn write.
   claim every contents: List<u8> {
     if fails Damaged(damage) and io.holds(file.name, contents) {
       is_damaged(contents, damage.line_number, inventory)
@@ -139,7 +140,7 @@ fn replay_log(file: io.File, edit inventory: Inventory) -> Int {
       if io.holds(file.name, contents) { starts_line(contents, reader.position(), line_number) }
     }
 
-    _ = reader.fill(records.max_line_bytes)
+    _ = reader.fill(records.max_line_bytes + 1)
     line_size = reader.buffered().find('\n') else break
     prove every contents: List<u8> {
       if io.holds(file.name, contents) {
@@ -156,29 +157,18 @@ fn replay_log(file: io.File, edit inventory: Inventory) -> Int {
     line_number += 1
   }
 
-  // What's left is a torn write, unless it's a line too long to be a record. Neither is held whole.
-  end = reader.position()
-
-  while reader.fill(1) > 0 {
-    invariant every contents: List<u8> {
-      if io.holds(file.name, contents) {
-        end <= reader.position() <= contents.size and not contents[end..reader.position()].has('\n')
-      }
+  // What's left is a torn write, unless it's longer than any record.
+  if reader.buffered().size > records.max_line_bytes {
+    prove every contents: List<u8> {
+      if io.holds(file.name, contents) { is_damaged(contents, line_number, inventory) }
+    } by {
+      long_line(contents, reader.position(), line_number, inventory)
     }
 
-    if reader.buffered().has('\n') {
-      prove every contents: List<u8> {
-        if io.holds(file.name, contents) { is_damaged(contents, line_number, inventory) }
-      } by {
-        long_line(contents, end, line_number, inventory)
-      }
-
-      fail Damaged { line_number }
-    }
-
-    reader.skip(reader.buffered().size)
+    fail Damaged { line_number }
   }
 
+  end = reader.position()
   prove every contents: List<u8> {
     if io.holds(file.name, contents) { contents[end..].parts('\n') == [contents[end..]] }
   } by {
@@ -203,7 +193,9 @@ spec fn is_line(log: [u8], number: Int, line: [u8]) -> Bool {
 }
 
 spec fn is_damaged(log: [u8], number: Int, before: Inventory) -> Bool {
-  1 <= number < log.parts('\n').size and every record: Record {
+  lines = log.parts('\n')
+  if number == lines.size { return lines[number - 1].size > 1067 }
+  1 <= number < lines.size and every record: Record {
     not (can_follow(before, record) and is_line(log, number, records.line_of(record)))
   }
 }

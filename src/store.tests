@@ -58,12 +58,26 @@ test "what was answered survives a power cut" {
     == [Symbol { id: 2, count: 1, label: "y" }, Symbol { id: 3, count: 2, label: "z" }]
 }
 
-test "a torn write is cut off, however whole or long it is" {
-  torn = each("0", "062a0213 del|a", "x".repeat(200_000))
+test "a torn write is cut off, however whole it is" {
+  torn = each("0", "062a0213 del|a", "x".repeat(1067))
   write_log("{first_line}{torn}")
   store = Store.open("db")
   expect store.get("a") == labels("h", "h", "h")
   expect log_text() == first_line
+}
+
+// The log is read in pieces, so the end starts at several places in one.
+test "up to 1,067 bytes after the last LF are cut off, and more are a damaged line" {
+  (count, size) = (each(0, 1, 112, 113, 151, 2387, 2388, 2427), each(1066, 1067, 1068, 200_000))
+  lines = first_line.repeat(count)
+  write_log(lines + "x".repeat(size))
+  if size <= 1067 {
+    _ = Store.open("db")
+    expect log_text() == lines
+  } else {
+    expect Store.open("db") fails Damaged { line_number: count + 1 }
+    expect log_text() == lines + "x".repeat(size)
+  }
 }
 
 test "the first damaged line is reported, and nothing is cut" {

@@ -15,8 +15,8 @@ proof fn next_line(log: [u8], at: Int, number: Int, line: [u8]) {
 }
 
 proof fn long_line(log: [u8], at: Int, number: Int, before: Inventory) {
-  require starts_line(log, at, number), log[at..].has('\n')
-  require not log[at..min(at + records.max_line_bytes, log.size)].has('\n')
+  require starts_line(log, at, number), at + records.max_line_bytes < log.size
+  require not log[at..at + records.max_line_bytes + 1].has('\n')
   claim is_damaged(log, number, before)
 
   prove every record: Record {
