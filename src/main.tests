@@ -609,6 +609,13 @@ fn start_with_asset() -> HostProcess {
   driver
 }
 
+// Sends a running driver some lines, and waits for their answers.
+fn exchange(driver: HostProcess, input: Str, output: Str) {
+  expected = driver.stdout() + output
+  driver.type_text(input)
+  expect becomes_true(1s, () => driver.stdout() == expected)
+}
+
 // Sends a running driver the rest of its input, and returns what it did from then on.
 fn finish(driver: HostProcess, input: Str) -> CommandResult {
   earlier = driver.stdout().size
@@ -622,6 +629,7 @@ fn finish(driver: HostProcess, input: Str) -> CommandResult {
 type Restore = move_over(Text) | copy_over(Text) | add(Text)
 
 fn Restore.perform(self) {
+  _ = tasks.sleep(10ms)  // The disk's clock has to tick, or an overwrite may be missed.
   main_host().run_function(() => match self {
     :move_over(log) => {
       io.save("db/backup", log)
@@ -672,6 +680,27 @@ test "a put, a rename or a retag leaves a restored log alone" with scenarios {
     restored = read_file("db/labels.log")
     expect finish(driver, each("put|b|x|y|w\n", "rename|x|w\n", "retag|a|b\n")) == refused
     expect read_file("db/labels.log") == restored
+  })
+}
+
+test "no operation spoils a restored log of the same length" with scenarios {
+  line = each("put|pc3|web1|T14|HQ", "del|pc3", "rename|HQ|Lab", "retag|pc3|pc4", "compact")
+  with_driver(() => {
+    driver = start_command("db")
+    exchange(driver, "put|pc1|web1|T14|HQ\nretag|pc1|pc2\n", "ok 1 2 3\nok\n")
+    saved = read_file("db/labels.log") else panic("there is no log")
+    exchange(driver, "compact\nretag|pc2|pc3\n", "ok\nok\n")
+    expect read_file("db/labels.log")?.size == saved.size
+    Restore.copy_over(saved).perform()
+
+    exchange(
+      driver,
+      "get|pc3\nretag|pc3|pc3\nrename|HQ|HQ\ndel|pc2\n",
+      "web1|T14|HQ\nok\nok 3 0\nerror missing\n",
+    )
+    expect finish(driver, "{line}\nlist\n") == refused
+    expect read_file("db/labels.log") == saved
+    expect answers("assets\n") == "pc2|web1|T14|HQ\nend\n"
   })
 }
 
