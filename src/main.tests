@@ -712,6 +712,7 @@ test "whenever the log is restored, it's kept, unless that's just before a renam
     Restore.move_over(same_size_log),
     Restore.move_over(own_log),
     Restore.copy_over(backup),
+    Restore.copy_over(same_size_log),
     Restore.copy_over(""),
     Restore.add("062a0213 del|a\n"),
   )
@@ -746,14 +747,62 @@ fn restore_during_compacts(restore: Restore, operation: Int) -> (CommandResult, 
   (result, log_on_disk() == try restored)
 }
 
+// The log is overwritten, at whatever length it has just then, before each file operation in turn.
+// Those are of a change, and of a compact that shows whether the change took the copy for its
+// own. A write has two such moments before it and two after it, and compact's rename has one.
+test "whenever the log is overwritten, that's kept, unless it's in the instant of a write"
+    with scenarios {
+  long = "x".repeat(255)
+  (line, writes) = each(
+    ("put|b|x|y|w", 1),
+    ("put|b|{long}|{long}|w", 2),  // It crosses a sector.
+    ("del|a", 1),
+    ("rename|x|w", 1),
+    ("retag|a|b", 1),
+  )
+  with_driver(() => {
+    var operation = 1, spoiled = 0
+    loop {
+      scenarios.remove_file("db/labels.log")
+      driver = start_with_asset()
+      (result, overwritten) = sim.pause_at_file_operation(
+        operation,
+        1m,
+        () => finish(driver, "{line}\ncompact\n"),
+        _ => {
+          (_, some(log)) = log_on_disk() else panic("there is no log")
+          Restore.copy_over("#".repeat(log.size)).perform()
+          (log_on_disk(), driver.stdout().lines().size - 1)
+        },
+      )
+      (restored, answered) = overwritten else break
+      if log_on_disk() != restored {
+        spoiled += 1
+      } else if answered == 0 {
+        expect result == refused  // The change isn't in the log, so it mustn't be answered.
+      }
+
+      operation += 1
+    }
+
+    expect spoiled == 4 * writes + 1
+  })
+}
+
 // Besides compact's rename, the start's cut of a torn write may spoil a copy that comes just
 // before.
 test "compact keeps a log that's restored during the start" with scenarios {
-  (restore, instants) = each((Restore.move_over(backup), 1), (Restore.copy_over(backup), 2))
+  torn_log = "{own_log}062a0213 del"
+  (restore, log, instants) = each(
+    (Restore.move_over(backup), torn_log, 1),
+    (Restore.copy_over(backup), torn_log, 2),
+    (Restore.copy_over(backup), own_log + "x".repeat(backup.size - own_log.size), 2),
+    (Restore.copy_over(backup), "{own_log}607808b3 put|bcdef|1|x|2|y|3|z\n", 1),
+  )
   with_driver(() => {
     var lists = List<Text>()
     loop {
-      scenarios.write_file("db/labels.log", "{own_log}062a0213 del")
+      scenarios.write_file("db/labels.log", log)
       (_, restored) = sim.pause_at_file_operation(
         lists.size + 1,
         1m,
