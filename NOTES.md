@@ -13,8 +13,8 @@ Overwriting it, as a put would, lets one mistyped tag erase a machine with the a
 5. A change that was answered is never lost, and one that was interrupted is there wholly or not at all. So a rename is there for all of its assets or for none.
 6. Reopening or compacting never changes a later answer.
 7. A damaged log is reported, and never repaired, cut or guessed at. A start never cuts more than 1,067 bytes off the log.
-8. Within the limits that README.md gives, compact never overwrites a log that someone else has put in place, cut or added to.
-9. On a working disk, compact of a log that only this store has changed succeeds.
+8. Within the limits that README.md gives, a running store never writes to or replaces a log that someone else has put in place or written to.
+9. On a working disk, a store that nothing else touches never stops with `storage`, and compact of a log that only this store has changed succeeds.
 10. A rename changes every field that it matches, and no other. Beforehand, `assets` with the same label and field lists exactly the assets that it matches.
 11. After a retag, the asset reads back under its new tag with the labels and identifiers that it had under the old one. No other asset is lost or changed, and no symbol.
 12. After a kill, a retagged asset has its old tag or its new one, never both or neither, and the new one if the retag was answered.
@@ -23,7 +23,7 @@ Overwriting it, as a put would, lets one mistyped tag erase a machine with the a
 - If a write or a sync fails, the driver doesn't answer that operation, prints `storage` and exits with 1. The change is then in the log wholly or not at all. In the library, the store lets go of the folder and fails every later call.
 - A start doesn't copy the log, so two chains of faults can leave a record that the next run can't tell from a saved one. In one, its sync fails, and the driver is killed or the disk fails again before it's cut off. In the other, the driver is killed before the sync, and the next start's own sync fails. A later power cut can then lose that record along with the changes just after it, or leave the log damaged. So after a disk failure, run `compact` first, which rewrites the log. A driver that's killed just then prints nothing, so on a failing disk, do that after a kill too.
 - A second program on a folder waits until the first has closed it.
-- A put, a del, a rename or a retag stops with `storage` if something else has replaced or removed the log, or changed its length. A rename of a label to itself, or a retag to the same tag, writes nothing, so like a get, it doesn't notice.
+- A put, a del, a rename or a retag stops with `storage` if the log has been removed. Only compact writes it anew.
 - Compact's new log has the old one's permissions. If they don't let its owner read and write it, compact allows that for as long as it takes to open it, so a kill just then leaves it allowed.
 - A record that crosses a 512-byte sector of the log is synced before its LF is written, so that a power cut can only leave a torn write. That change takes two syncs. A disk that leaves stray bytes in an unsynced sector could still leave an LF there, and so a damaged line.
 - Fields are bytes, and needn't be UTF-8. A CR before the LF is part of the last field, so that line is malformed.

@@ -40,9 +40,10 @@ A driver from before `retag` calls its record damaged, so run `compact` before y
 A start cuts off up to 1,067 bytes after the log's last LF, since a crash can leave that much of a record. **Damage at the end that's so short passes for a torn write,** and the changes in it are lost with no warning. If there's more, or a complete line is damaged, the driver prints `damaged line N`, exits with 3 and changes nothing.
 
 ## Restoring a backup
-**Stop the driver before you restore `labels.log`.** If you don't, the next put, del, rename, retag or compact that would write stops with `storage` and leaves the restored log alone, and the next start recovers from it. That check has limits:
-- Compact looks at which file the log is and how long it is, and doesn't read it. So it misses an overwrite in place that keeps the length.
-- It misses a change in the instant before its rename. In the same way, a copy over the log can be spoiled if it comes in the instant before a put, a del, a rename or a retag writes, or before the start cuts off a torn write.
+**Stop the driver before you restore `labels.log`.** If you don't, the next put, del, rename, retag or compact that would write stops with `storage` and leaves the restored log alone, and the next start recovers from it. Until then, operations that write nothing answer from memory. That check has limits:
+- It looks at which file the log is, its length and its modification time, and doesn't read it. So **an overwrite that leaves both the length and the modification time as they were may be missed,** as one can within a tick of the disk's clock after the driver's last write.
+- For the same reason, **a mere `touch` of the log may stop the driver.** Nothing that was answered is lost, so just start it again.
+- It misses a change in the instant before compact's rename. In the same way, a copy over the log can be spoiled if it comes in the instant in which a put, a del, a rename or a retag writes, or the start cuts off a torn write.
 
 If the log has been removed, compact writes it anew from the table. But if that happens in the instant after its rename, it stops with `storage`, and the log is empty or absent. Reading the log, changing its permissions or making a hard link to it does no harm to a running driver.
 
@@ -98,7 +99,8 @@ The proofs are about the library. The driver's reading and printing, and what a 
 - A refusal, a listing, a rename of a label to itself or a retag to the same tag writes nothing.
 - Opening takes the folder's lock, and then replays the complete lines of labels.log in order, from an empty table. Only if all are accepted does it cut anything off, and then just what follows the last LF, which is at most 1,067 bytes. In `damaged line N`, N is the first line that breaks R6, or else a longer end than that (R4 to R6).
 - Compact makes one record for each asset, in bytewise tag order, and leaves the table alone. It then syncs labels.tmp, renames it over the log and syncs the folder, in that order (R7). Later changes go to the new log. That the records reach labels.tmp is only tested.
-- After it has written labels.tmp, compact looks at labels.log again, and renames only if that's absent, or is still the store's own file with the same length (R8). After the rename, it succeeds only if the log is the file that it saw as labels.tmp, with the same length. Neither check looks at the contents.
+- After it has written labels.tmp, compact looks at labels.log again, and renames only if that's absent, or is still the store's own file with the same length and modification time (R8). After the rename, it succeeds only if the log is the file that it saw as labels.tmp, with the same length and time. Neither check looks at the contents.
+- A change is written only after the open log was seen to have the modification time that the store last noted (R8). That the store notes the right time is only tested.
 
 **Reopening and compacting** (src/reopening.stet)
 - Replaying a change's record has the same effect as the change.
@@ -107,13 +109,13 @@ The proofs are about the library. The driver's reading and printing, and what a 
 
 These are the steps of P5, that reopening or compacting never changes a later answer. They're proved of small functions that make the same calls to the table as the store does. No proof joins them through the file, from one run to the next, so P5 as a whole is only tested.
 
-**Where the proofs stop.** Each is about one call, and none is about a crash or a second program. They trust Stet's `io` library, and suppose that nothing else changes the log while it's read. A change is proved to be appended to the file that the store has open, but not that this is still labels.log, or still holds what the store left there. So it isn't proved that a put, a del, a rename or a retag notices a restored log. One can miss a copy of the same length, and then spoil it (see REVIEWS.md).
+**Where the proofs stop.** Each is about one call, and none is about a crash or a second program. They trust Stet's `io` library, and suppose that nothing else changes the log while it's read. A change is proved to be appended to the file that the store has open, but not that this is still labels.log, or still holds what the store left there. So it isn't proved that a put, a del, a rename or a retag notices every restored log.
 
 ## What's only tested
 - A kill, also during compact or recovery, keeps every answered change, and the one under way wholly or not at all, even a rename of many assets (P4). It leaves a retagged asset with just one of its two tags (P8). The same goes for a power cut or a disk failure, with one exception that NOTES.md explains. If a record's sync fails and it isn't cut off, which takes a kill or a second failure too, the log needs `compact`. The tests show that the log is safe again after that.
 - Reopening and compacting never change later answers (P5). The driver is compared with a plain model.
 - That the lines which compact encodes reach labels.tmp, and that opening and compacting succeed on a disk that works, also after the log was read, linked to, given other permissions or removed.
-- That a restored log stays as it was, whichever of compact's file operations the restore comes before, except the rename itself. Also that a put, a rename or a retag after a restore stops with `storage`. Both are for a backup that's moved into place, or has another length.
+- That a restored log stays as it was, whichever of compact's file operations the restore comes before, except the rename itself. Also that a put, a del, a rename or a retag stops with `storage` after a restore, or after an overwrite of the same length at any of its file operations but those around a write.
 - The driver: splitting its input, shortening a huge line (it's proved only that shortening one field keeps its verdict), refusing an unknown operation, a wrong field count or a wrong FIELD, printing answers, and exit codes.
 - Two drivers on one folder take turns. A store that has failed lets go of its folder, and one whose folder is moved keeps to it.
 

@@ -790,13 +790,14 @@ test "whenever the log is overwritten, that's kept, unless it's in the instant o
 }
 
 // Besides compact's rename, the start's cut of a torn write may spoil a copy that comes just
-// before.
+// before. The cut looks at the log's time and then at its length, so one of the same length has two
+// such moments.
 test "compact keeps a log that's restored during the start" with scenarios {
   torn_log = "{own_log}062a0213 del"
   (restore, log, instants) = each(
     (Restore.move_over(backup), torn_log, 1),
     (Restore.copy_over(backup), torn_log, 2),
-    (Restore.copy_over(backup), own_log + "x".repeat(backup.size - own_log.size), 2),
+    (Restore.copy_over(backup), own_log + "x".repeat(backup.size - own_log.size), 3),
     (Restore.copy_over(backup), "{own_log}607808b3 put|bcdef|1|x|2|y|3|z\n", 1),
   )
   with_driver(() => {

@@ -32,7 +32,11 @@ pub unique type Store {
 }
 
 // The lock is on the folder, since compacting replaces the log.
-type LockedLog { appender: io.Appender, lock: io.Lock }
+type LockedLog {
+  appender: io.Appender,
+  lock: io.Lock,
+  modified: system.FileTime,  // as this store last left it, so another time means an overwrite
+}
 
 // Creates the folder if it's absent, waits until no other store has it open, and recovers.
 pub fn Store.open(path: Path) -> Store {
@@ -80,14 +84,17 @@ pub fn Store.open(path: Path) -> Store {
   folder = io.Folder.open_or_create(path)
   lock = folder.lock()
   var log = folder.open_appender(log_name)
-  var inventory = Inventory.new()
+  var inventory = Inventory.new(), modified = log.file.stat().modified
   end = replay_log(log.file, edit inventory)
-  if end < log.size { log.cut_to(end) }
+  if end < log.size {
+    log.cut_to(end)  // As the appender's first write, it fails if the log has been overwritten.
+    modified = log.file.stat().modified
+  }
 
   // An earlier run may have been killed before its sync, and our answers will rely on what it
   // wrote.
   log.sync()
-  Store { folder, inventory, log: LockedLog { appender: log, lock } }
+  Store { folder, inventory, log: LockedLog { appender: log, lock, modified } }
 }
 
 // Returns the offset at which the last complete line ends.
@@ -367,8 +374,7 @@ pub fn Store.assets(self, selector: Selector? = none) -> List<Asset> {
 }
 
 // Replaces the log with one record for each asset. Identifiers stay as they are. It fails with
-// `changed` if something else has replaced the log or changed its length, and leaves that file
-// alone.
+// `changed` if something else has replaced the log or written to it, and leaves that file alone.
 pub fn Store.compact(edit self) {
   spec assets = (old @inventory).assets_by_tag()
   claim identical(@inventory, old @inventory)
@@ -408,17 +414,17 @@ pub fn Store.compact(edit self) {
       and after io.Folder.rename(_, _, _, _, _) returned _ { io.Folder.sync(path: "") returned _ }
   }
 
-  // The harm to rule out: a log that someone else has put in place, cut or added to is overwritten.
-  claim before io.Folder.remove(_, _, _) { old @log is some(log) and was_unchanged(log.appender) }
+  // The harm to rule out: a log that someone else has put in place or written to is overwritten.
+  claim before io.Folder.remove(_, _, _) { old @log is some(log) and was_unchanged(log) }
   claim before io.Folder.rename(_, _, _, _, _) {
     old @log is some(log)
-      and after io.Folder.stage_with(_, _, _, _, _, _) returned _ { was_unchanged(log.appender) }
+      and after io.Folder.stage_with(_, _, _, _, _, _) returned _ { was_unchanged(log) }
   }
 
   // Nor is such a log taken for the new one, which the next compact could then overwrite.
   claim if succeeds {
     @log is some(log) and any io.Folder.stat(_, name) returned some(draft) {
-      name == "labels.tmp" and describes(draft, log.appender)
+      name == "labels.tmp" and describes(draft, log)
     }
   }
 
@@ -436,7 +442,7 @@ pub fn Store.compact(edit self) {
 
   // The open log is about to be the wrong file, so a failure from here on closes the store.
   var log = @log.take() else fail @closed()
-  check_unchanged(@folder, log.appender)  // Someone may have put a link to labels.tmp there.
+  check_unchanged(@folder, log)  // Someone may have put a link to labels.tmp there.
   @folder.remove(draft_name, durable: false)
   @folder.stage_with(
     log_name,
@@ -446,7 +452,7 @@ pub fn Store.compact(edit self) {
   draft = @folder.stat(draft_name) else fail @folder.error(draft_name, :missing)
 
   // A durable rename would first sync the draft again, and a restore could come in that time.
-  check_unchanged(@folder, log.appender)
+  check_unchanged(@folder, log)
   @folder.rename(draft_name, log_name, durable: false)
 
   // The log is opened by its name, which another file may have taken since the rename.
@@ -454,19 +460,24 @@ pub fn Store.compact(edit self) {
     open_despite_permissions(@folder, draft)
   }
 
-  if not draft.is_same_file(log.appender.file.stat()) or draft.size != log.appender.size {
+  if draft != log.appender.file.stat() or draft.size != log.appender.size {
     fail @folder.error(log_name, :changed)
   }
 
+  log.modified = draft.modified
   @folder.sync()
   @log = log
 }
 
-// Fails if something else has replaced the log or changed its length. It may have been removed.
-fn check_unchanged(folder: io.Folder, log: io.Appender) {
-  own = log.file.stat()
+// Fails if something else has replaced the log or written to it. It may have been removed.
+fn check_unchanged(folder: io.Folder, log: LockedLog) {
+  own = log.appender.file.stat()
   found = folder.stat(log_name) else return
-  if not found.is_same_file(own) or found.size != log.size { fail folder.error(log_name, :changed) }
+  if not found.is_same_file(own)
+      or found.size != log.appender.size
+      or found.modified != log.modified {
+    fail folder.error(log_name, :changed)
+  }
 }
 
 // The new log has the old one's permissions, which may have been taken away while that was open.
@@ -484,22 +495,30 @@ fn open_despite_permissions(folder: io.Folder, draft: io.Stat) -> io.Appender {
 }
 
 // True if the latest look in the folder was at labels.log, and found this log or nothing.
-spec fn was_unchanged(log: io.Appender) -> Bool {
+spec fn was_unchanged(log: LockedLog) -> Bool {
   last io.Folder.stat(_, name) returned found
     and name == "labels.log"
     and if found is some(seen) { describes(seen, log) }
 }
 
-// True if what was seen is the file that this log has open, with the length that the store knows.
-spec fn describes(seen: io.Stat, log: io.Appender) -> Bool {
-  seen.size == log.size and any io.File.stat(file) returned opened {
-    identical(file, log.file) and (seen.device, seen.inode) == (opened.device, opened.inode)
-  }
+// True if what was seen is this log's open file, with the length and time that the store knows.
+spec fn describes(seen: io.Stat, log: LockedLog) -> Bool {
+  seen.size == log.appender.size
+    and seen.modified == log.modified
+    and any io.File.stat(file) returned opened {
+      identical(file, log.appender.file)
+        and (seen.device, seen.inode) == (opened.device, opened.inode)
+    }
 }
 
 fn Store.append(edit self, record: Record) {
   proved require record.is_valid()
-  claim never uses files except [io.Appender.add, io.Appender.sync, io.Appender.cut_to]
+  claim never uses files except [
+    io.File.stat,
+    io.Appender.add,
+    io.Appender.sync,
+    io.Appender.cut_to,
+  ]
   claim before io.Appender.add(log, bytes) {
     old @log is some(earlier)
       and (log.added + bytes).is_prefix_of(earlier.appender.added + records.line_of(record) + "\n")
@@ -510,36 +529,56 @@ fn Store.append(edit self, record: Record) {
     if bytes.has('\n') { (log.size + bytes.size - 1) / 512 == log.synced_size / 512 }
   }
 
+  // The harm to rule out: a record goes into a log that has been overwritten since the last one.
+  claim before io.Appender.add(_, _) {
+    old @log is some(earlier) and any io.File.stat(file) returned seen {
+      identical(file, earlier.appender.file) and seen.modified == earlier.modified
+    }
+  }
+
   // Only what a failed sync was to save is ever cut off.
   claim before io.Appender.cut_to(log, size) {
     io.Appender.sync failed _ and size == log.synced_size
   }
 
   claim if fails {
-    old @log is none or io.Appender.add failed _ or io.Appender.sync failed _
+    old @log is none
+      or LockedLog.check_not_overwritten failed _
+      or io.File.stat failed _
+      or io.Appender.add failed _
+      or io.Appender.sync failed _
   }
 
   var log = @log.take() else fail @closed()
   line = records.encode(record)
+  log.check_not_overwritten()
   if (log.appender.size + line.size - 1) / sector_bytes == log.appender.synced_size / sector_bytes {
-    add_and_sync(edit log.appender, line)
+    log.add_and_sync(line)
   } else {
     // A disk saves sectors in any order. Until it has its LF, a line with a hole is a torn write.
-    add_and_sync(edit log.appender, line[..line.size - 1])
-    add_and_sync(edit log.appender, "\n")
+    log.add_and_sync(line[..line.size - 1])
+    log.add_and_sync("\n")
   }
 
   @log = log
 }
 
-fn add_and_sync(edit log: io.Appender, bytes: [u8]) {
-  log.add(bytes)
-  log.sync() catch cause {
+fn LockedLog.add_and_sync(edit self, bytes: [u8]) {
+  @appender.add(bytes)
+  @modified = @appender.file.stat().modified  // After the sync, it could be a restore's time.
+  @appender.sync() catch cause {
     // The bytes would read back in the next run without being on the disk. A failed sync tries to
     // cut them off, but doesn't say if that failed too.
-    log.cut_to(log.synced_size)
+    @appender.cut_to(@appender.synced_size)
     fail cause
   }
+
+  @check_not_overwritten()
+}
+
+// The appender itself notices a log that's been replaced or removed, or has another length.
+fn LockedLog.check_not_overwritten(self) {
+  if @appender.file.stat().modified != @modified { fail @appender.file.error(:changed) }
 }
 
 fn Store.check_open(self) {

@@ -1,0 +1,50 @@
+#!/usr/bin/env python3
+# Changes the files of the built driver, $PROGRAM, while it runs on a real disk.
+import os
+import subprocess
+import time
+from pathlib import Path
+
+CHANGES = ["put|pc3|web1|T14|HQ", "del|pc3", "rename|HQ|Lab", "retag|pc3|pc4", "compact"]
+LOG = Path("db/labels.log")
+
+
+def shell(command):
+    subprocess.run(command, shell=True, check=True)
+
+
+class Driver:
+    def __init__(self):
+        pipe = subprocess.PIPE
+        self.process = subprocess.Popen(
+            [os.environ["PROGRAM"], "db"], stdin=pipe, stdout=pipe, stderr=pipe, text=True, bufsize=1
+        )
+
+    def expect(self, line, answer):
+        print(line, file=self.process.stdin)
+        printed = self.process.stdout.readline()
+        assert printed == answer + "\n", (line, printed)
+
+    def finish(self, line=""):
+        """Returns the exit code, the output and the first word of any message."""
+        output, message = self.process.communicate(line, timeout=60)
+        return self.process.returncode, output, message.split(":")[0]
+
+
+# A backup of the same length is copied over the log.
+for change in CHANGES:
+    for copy in ["cp", "cp -p"]:
+        shell("rm -rf db")
+        driver = Driver()
+        driver.expect("put|pc1|web1|T14|HQ", "ok 1 2 3")
+        driver.expect("retag|pc1|pc2", "ok")
+        shell(f"{copy} {LOG} saved")
+        time.sleep(0.05)  # The disk's clock has to tick.
+        driver.expect("compact", "ok")
+        driver.expect("retag|pc2|pc3", "ok")
+        time.sleep(0.05)
+        shell(f"{copy} saved {LOG}")
+        driver.expect("get|pc3", "web1|T14|HQ")
+        assert driver.finish(change) == (1, "", "storage"), (change, copy)
+        assert LOG.read_bytes() == Path("saved").read_bytes()
+        assert Driver().finish("assets") == (0, "pc2|web1|T14|HQ\nend\n", "")
