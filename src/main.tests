@@ -843,6 +843,35 @@ test "compact writes a log anew that's removed at any time before its rename" wi
   })
 }
 
+// Moves db to db.old, and a folder that has `backup` into its place.
+fn restore_folder() {
+  scenarios.write_file("backup/labels.log", backup)
+  main_host().run_function(() => {
+    io.rename("db", "db.old")
+    io.rename("backup", "db")
+  })
+}
+
+test "after the folder is restored, a change stops the driver, even one that was waiting"
+    with scenarios {
+  line = each("put|b|x|y|w", "del|a", "rename|x|w", "retag|a|b", "compact")
+  is_waiting = each(false, true)
+  with_driver(() => {
+    first = start_with_asset()
+    driver = if is_waiting { start_command("db") } else { first }
+    _ = tasks.sleep(100ms)
+    restore_folder()
+    if is_waiting { expect finish(first, "") == CommandResult {} }
+
+    exchange(driver, "get|a\nretag|a|a\nrename|x|x\ndel|k1\n", "x|y|z\nok\nok 1 0\nerror missing\n")
+    result = finish(driver, "{line}\nlist\n")
+    expect result.exit_code == 1 and result.stdout == ""
+    expect result.stderr.ends_with("storage: \"db\": it has changed since it was read\n")
+    expect read_file("db/labels.log") == backup and read_file("db.old/labels.log") == own_log
+    expect answers("list\n") == backup_list
+  })
+}
+
 // Which file the log is, and what it holds.
 fn log_on_disk() -> (Int?, Text?) {
   (main_host().run_function(() => io.stat("db/labels.log"))?.inode, read_file("db/labels.log"))
