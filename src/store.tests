@@ -314,6 +314,75 @@ test "a store keeps to its own folder, when another has taken that name" {
   expect io.read_text("moved/labels.log").lines().size == 2
 }
 
+// What a name may come to lead to, once the store's folder has been moved away.
+type Successor =
+  | nothing
+  | file
+  | own_folder
+  | other_folder
+  | link_to_nothing
+  | link_to_itself
+  | link_to_own_folder
+  | link_to_other_folder
+
+type Write = put | del | rename | retag | compact
+
+fn Write.perform(self, edit store: Store) {
+  match self {
+    :put => _ = store.put("b", labels("x", "y", "z"))
+    :del => store.del("a")
+    :rename => _ = store.rename(Selector { label: "h" }, "x")
+    :retag => store.retag("a", "b")
+    :compact => store.compact()
+  }
+}
+
+// The name that changes is that of the folder, of the one above it, or of a link to either. The
+// other folder's log is a copy, or even the same file.
+test "a store writes unless its name leads to another folder, and only ever to its own" {
+  (below, is_link, shares_log) = (each("", "/db"), each(false, true), each(false, true))
+  (successor, write) = (each(Successor.all), each(Write.all))
+  (path, own_log, other_log): (Path, Path, Path) = if below == "" {
+    ("name", "own/labels.log", "other/labels.log")
+  } else {
+    ("name/db", "own/db/labels.log", "other/db/labels.log")
+  }
+
+  before = first_line.repeat(2)
+  for folder in ["own", "other"] { Fs.write_file("{folder}{below}/labels.log", before) }
+  if shares_log {
+    io.remove(other_log)
+    file_details.make_hard_link(own_log, other_log)
+  }
+
+  if is_link { file_details.make_symlink("own", "name") } else { io.rename("own", "name") }
+  var store = Store.open(path)
+  if is_link { io.remove("name") } else { io.rename("name", "own") }
+  match successor {
+    :nothing => {}
+    :file => io.save("name", "")
+    :own_folder => io.rename("own", "name")
+    :other_folder => io.rename("other", "name")
+    :link_to_nothing => file_details.make_symlink("absent", "name")
+    :link_to_itself => file_details.make_symlink("name", "name")
+    :link_to_own_folder => file_details.make_symlink("own", "name")
+    :link_to_other_folder => file_details.make_symlink("other", "name")
+  }
+
+  is_swapped = successor is :other_folder | :link_to_other_folder
+  expect store.get("a") == labels("h", "h", "h")
+  if is_swapped {
+    expect write.perform(edit store) fails io.Error { reason: :changed, .. }
+  } else {
+    write.perform(edit store)
+  }
+
+  if successor is :own_folder { io.rename("name", "own") }
+  if successor is :other_folder { io.rename("name", "other") }
+  expect (io.read_text(own_log) == before) == is_swapped
+  if is_swapped or not shares_log { expect io.read_text(other_log) == before }
+}
+
 // Compact removes labels.tmp first, which would be the only copy.
 test "a log that's a link to labels.tmp isn't lost by a compact that fails" {
   Fs.write_file("db/labels.tmp", first_line)
