@@ -13,7 +13,7 @@ Overwriting it, as a put would, lets one mistyped tag erase a machine with the a
 5. A change that was answered is never lost, and one that was interrupted is there wholly or not at all. So a rename is there for all of its assets or for none.
 6. Reopening or compacting never changes a later answer.
 7. A damaged log is reported, and never repaired, cut or guessed at. A start never cuts more than 1,067 bytes off the log.
-8. Within the limits that README.md gives, a running store never writes to or replaces a log that someone else has put in place or written to.
+8. Within the limits that README.md gives, a running store never writes to or replaces a log that someone else has put in place or written to, and never answers a change that a restored folder lacks.
 9. On a working disk, a store that nothing else touches never stops with `storage`, and compact of a log that only this store has changed succeeds.
 10. A rename changes every field that it matches, and no other. Beforehand, `assets` with the same label and field lists exactly the assets that it matches.
 11. After a retag, the asset reads back under its new tag with the labels and identifiers that it had under the old one. No other asset is lost or changed, and no symbol.
@@ -30,5 +30,5 @@ Overwriting it, as a put would, lets one mistyped tag erase a machine with the a
 - The one argument is always the folder, even if it looks like an option.
 - Opening a folder creates an empty `labels.log` if there's none, so the folder and the log have to be writable even for get, find, list and assets.
 - The folder may be a symbolic link, but a `labels.log` that's one is refused with `storage`.
-- An open store keeps to the folder that it opened, even if that's moved or its name is given to another.
+- If a store can't tell where its folder's name leads, as when a folder above it may no longer be searched, a change or a compact stops with `storage`. A name that leads to a file, or into a loop of links, leads to no other folder, so the store goes on.
 - If standard input or output fails, the driver says so on standard error and exits with 1. A closed output pipe ends it quietly with 141.

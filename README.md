@@ -40,10 +40,11 @@ A driver from before `retag` calls its record damaged, so run `compact` before y
 A start cuts off up to 1,067 bytes after the log's last LF, since a crash can leave that much of a record. **Damage at the end that's so short passes for a torn write,** and the changes in it are lost with no warning. If there's more, or a complete line is damaged, the driver prints `damaged line N`, exits with 3 and changes nothing.
 
 ## Restoring a backup
-**Stop the driver before you restore `labels.log`.** If you don't, the next put, del, rename, retag or compact that would write stops with `storage` and leaves the restored log alone, and the next start recovers from it. Until then, operations that write nothing answer from memory. That check has limits:
+**Stop the driver before you restore `labels.log` or the whole folder.** If you don't, the next put, del, rename, retag or compact that would write stops with `storage` and leaves the restored log alone, and the next start recovers from it. Until then, operations that write nothing answer from memory. That check has limits:
 - It looks at which file the log is, its length and its modification time, and doesn't read it. So **an overwrite that leaves both the length and the modification time as they were may be missed,** as one can within a tick of the disk's clock after the driver's last write.
 - For the same reason, **a mere `touch` of the log may stop the driver.** Nothing that was answered is lost, so just start it again.
 - It misses a change in the instant before compact's rename. In the same way, a copy over the log can be spoiled if it comes in the instant in which a put, a del, a rename or a retag writes, or the start cuts off a torn write.
+- A swap of the folder during an operation may go unnoticed until the next, so that one change can be answered and go to the old folder. A folder that was only moved isn't a restore, and the driver keeps to it.
 
 If the log has been removed, compact writes it anew from the table. But if that happens in the instant after its rename, it stops with `storage`, and the log is empty or absent. Reading the log, changing its permissions or making a hard link to it does no harm to a running driver.
 
@@ -101,6 +102,7 @@ The proofs are about the library. The driver's reading and printing, and what a 
 - Compact makes one record for each asset, in bytewise tag order, and leaves the table alone. It then syncs labels.tmp, renames it over the log and syncs the folder, in that order (R7). Later changes go to the new log. That the records reach labels.tmp is only tested.
 - After it has written labels.tmp, compact looks at labels.log again, and renames only if that's absent, or is still the store's own file with the same length and modification time (R8). After the rename, it succeeds only if the log is the file that it saw as labels.tmp, with the same length and time. Neither check looks at the contents.
 - A change is written only after the open log was seen to have the modification time that the store last noted (R8). That the store notes the right time is only tested.
+- A change or a compact writes only after it has looked up the store's name, and found no other folder there (R13).
 
 **Reopening and compacting** (src/reopening.stet)
 - Replaying a change's record has the same effect as the change.
@@ -117,7 +119,7 @@ These are the steps of P5, that reopening or compacting never changes a later an
 - That the lines which compact encodes reach labels.tmp, and that opening and compacting succeed on a disk that works, also after the log was read, linked to, given other permissions or removed.
 - That a restored log stays as it was, whichever of compact's file operations the restore comes before, except the rename itself. Also that a put, a del, a rename or a retag stops with `storage` after a restore, or after an overwrite of the same length at any of its file operations but those around a write.
 - The driver: splitting its input, shortening a huge line (it's proved only that shortening one field keeps its verdict), refusing an unknown operation, a wrong field count or a wrong FIELD, printing answers, and exit codes.
-- Two drivers on one folder take turns. A store that has failed lets go of its folder, and one whose folder is moved keeps to it.
+- Two drivers on one folder take turns. A store that has failed lets go of its folder, and one whose folder is only moved keeps to it. One that was waiting while the folder was swapped stops at its first change.
 
 ## Size
 test/large.py runs a full table of 1,000,000 assets and 3,000,000 labels. Recovering it takes about a second with short fields. With 255 bytes in every field, it takes about 4 seconds and 2.2 GB. The log and standard input are read in pieces, so a line of any length takes little memory.

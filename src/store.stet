@@ -26,6 +26,7 @@ Damaged is Shown {
 // memory may be ahead of the disk, so the store lets go of its folder, and every call fails with
 // `closed`. Open a new one to go on.
 pub unique type Store {
+  path: Path,
   folder: io.Folder,  // It's held open, since its path may come to name another folder.
   inventory: Inventory,
   log: LockedLog?,  // It's taken out for each write, and put back only if that succeeds.
@@ -54,6 +55,7 @@ pub fn Store.open(path: Path) -> Store {
   }
 
   claim before io.Folder.open_or_create(opened) { opened == path }
+  claim if succeeds { identical(result.path, path) }
   claim before io.Folder.lock(_, _, is_shared) { not is_shared }
   claim before io.Folder.open_appender(_, _) { io.Folder.lock returned _ }
   claim replay_log.calls.size <= 1
@@ -94,7 +96,7 @@ pub fn Store.open(path: Path) -> Store {
   // An earlier run may have been killed before its sync, and our answers will rely on what it
   // wrote.
   log.sync()
-  Store { folder, inventory, log: LockedLog { appender: log, lock, modified } }
+  Store { path, folder, inventory, log: LockedLog { appender: log, lock, modified } }
 }
 
 // Returns the offset at which the last complete line ends.
@@ -374,7 +376,8 @@ pub fn Store.assets(self, selector: Selector? = none) -> List<Asset> {
 }
 
 // Replaces the log with one record for each asset. Identifiers stay as they are. It fails with
-// `changed` if something else has replaced the log or written to it, and leaves that file alone.
+// `changed` if something else has replaced the log or the folder, or has written to the log, and
+// leaves that file alone.
 pub fn Store.compact(edit self) {
   spec assets = (old @inventory).assets_by_tag()
   claim identical(@inventory, old @inventory)
@@ -421,6 +424,8 @@ pub fn Store.compact(edit self) {
       and after io.Folder.stage_with(_, _, _, _, _, _) returned _ { was_unchanged(log) }
   }
 
+  claim before io.Folder.remove(_, _, _) { was_not_swapped(old @path, old @folder) }
+
   // Nor is such a log taken for the new one, which the next compact could then overwrite.
   claim if succeeds {
     @log is some(log) and any io.Folder.stat(_, name) returned some(draft) {
@@ -442,6 +447,7 @@ pub fn Store.compact(edit self) {
 
   // The open log is about to be the wrong file, so a failure from here on closes the store.
   var log = @log.take() else fail @closed()
+  check_not_swapped(@path, @folder)
   check_unchanged(@folder, log)  // Someone may have put a link to labels.tmp there.
   @folder.remove(draft_name, durable: false)
   @folder.stage_with(
@@ -467,6 +473,28 @@ pub fn Store.compact(edit self) {
   log.modified = draft.modified
   @folder.sync()
   @log = log
+}
+
+// Fails if the path now leads to another folder, which is where the next start would look.
+fn check_not_swapped(path: Path, folder: io.Folder) {
+  // A loop of links is `invalid`, and leads nowhere.
+  found = (io.stat(path) catch io.Error { reason: :invalid, .. } { none }) else return
+  own = folder.stat() else fail io.error(path, :missing)
+  if found.kind is :folder and not found.is_same_file(own) { fail io.error(path, :changed) }
+}
+
+// True if the path has been looked up, and didn't lead to any folder but this one.
+spec fn was_not_swapped(path: Path, folder: io.Folder) -> Bool {
+  io.stat called and every io.stat(name) returned found {
+    name == path
+      and if found is some(seen) and seen.kind is :folder {
+        any io.Folder.stat(opened, below) returned some(own) {
+          identical(opened, folder)
+            and below == ""
+            and (seen.device, seen.inode) == (own.device, own.inode)
+        }
+      }
+  }
 }
 
 // Fails if something else has replaced the log or written to it. It may have been removed.
@@ -513,12 +541,7 @@ spec fn describes(seen: io.Stat, log: LockedLog) -> Bool {
 
 fn Store.append(edit self, record: Record) {
   proved require record.is_valid()
-  claim never uses files except [
-    io.File.stat,
-    io.Appender.add,
-    io.Appender.sync,
-    io.Appender.cut_to,
-  ]
+  claim never uses files except [files.read, io.Appender.add, io.Appender.sync, io.Appender.cut_to]
   claim before io.Appender.add(log, bytes) {
     old @log is some(earlier)
       and (log.added + bytes).is_prefix_of(earlier.appender.added + records.line_of(record) + "\n")
@@ -536,6 +559,9 @@ fn Store.append(edit self, record: Record) {
     }
   }
 
+  // The harm to rule out: a change is saved in a folder that the next start won't open.
+  claim before io.Appender.add(_, _) { was_not_swapped(old @path, old @folder) }
+
   // Only what a failed sync was to save is ever cut off.
   claim before io.Appender.cut_to(log, size) {
     io.Appender.sync failed _ and size == log.synced_size
@@ -543,6 +569,7 @@ fn Store.append(edit self, record: Record) {
 
   claim if fails {
     old @log is none
+      or check_not_swapped failed _
       or LockedLog.check_not_overwritten failed _
       or io.File.stat failed _
       or io.Appender.add failed _
@@ -551,6 +578,7 @@ fn Store.append(edit self, record: Record) {
 
   var log = @log.take() else fail @closed()
   line = records.encode(record)
+  check_not_swapped(@path, @folder)
   log.check_not_overwritten()
   if (log.appender.size + line.size - 1) / sector_bytes == log.appender.synced_size / sector_bytes {
     log.add_and_sync(line)

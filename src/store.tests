@@ -301,15 +301,17 @@ test "every spelling of a folder opens the same store" {
   expect log_text() == ""
 }
 
-test "a store keeps to its own folder, when another has taken that name" {
+test "a store keeps to its own folder when that's moved, until another takes its name" {
   var store = Store.open("db")
   _ = store.put("b", labels("x", "y", "z"))
   io.rename("db", "moved")
-  write_log(first_line)
-
   store.compact()
-  expect log_text() == first_line
   store.del("b")
+  expect not io.exists("db")
+
+  write_log(first_line)
+  expect store.compact() fails io.Error { reason: :changed, .. }
+  expect store.list() fails io.Error { reason: :closed, .. }
   expect log_text() == first_line
   expect io.read_text("moved/labels.log").lines().size == 2
 }

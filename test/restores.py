@@ -13,6 +13,13 @@ def shell(command):
     subprocess.run(command, shell=True, check=True)
 
 
+def wait_until(is_ready):
+    deadline = time.monotonic() + 60
+    while not is_ready():
+        assert time.monotonic() < deadline
+        time.sleep(0.001)
+
+
 class Driver:
     def __init__(self):
         pipe = subprocess.PIPE
@@ -25,10 +32,17 @@ class Driver:
         printed = self.process.stdout.readline()
         assert printed == answer + "\n", (line, printed)
 
+    def has_opened(self, path):
+        files = Path(f"/proc/{self.process.pid}/fd").iterdir()
+        try:
+            return any(file.samefile(path) for file in files)
+        except FileNotFoundError:  # It has just closed one.
+            return False
+
     def finish(self, line=""):
-        """Returns the exit code, the output and the first word of any message."""
+        """Returns the exit code, the output and the first word of any last message."""
         output, message = self.process.communicate(line, timeout=60)
-        return self.process.returncode, output, message.split(":")[0]
+        return self.process.returncode, output, message.strip().split("\n")[-1].split(":")[0]
 
 
 # A backup of the same length is copied over the log.
@@ -48,3 +62,19 @@ for change in CHANGES:
         assert driver.finish(change) == (1, "", "storage"), (change, copy)
         assert LOG.read_bytes() == Path("saved").read_bytes()
         assert Driver().finish("assets") == (0, "pc2|web1|T14|HQ\nend\n", "")
+
+# The whole folder is restored, under a running driver and one that's waiting for it.
+for change in CHANGES:
+    for swap in ["mv backup db", "ln -s backup db"]:
+        shell("rm -rf db db.old backup; mkdir backup; cp saved backup/labels.log")
+        running = Driver()
+        running.expect("put|pc3|web1|T14|HQ", "ok 1 2 3")
+        waiting = Driver()
+        wait_until(lambda: waiting.has_opened("db"))
+        own = LOG.read_bytes()
+        shell(f"mv db db.old; {swap}")
+        for driver in [running, waiting]:
+            driver.expect("get|pc3", "web1|T14|HQ")
+            assert driver.finish(change) == (1, "", "storage"), (change, swap)
+        assert LOG.read_bytes() == Path("saved").read_bytes()
+        assert Path("db.old/labels.log").read_bytes() == own
