@@ -932,6 +932,21 @@ test "compact writes a removed log anew" with scenarios {
   })
 }
 
+fn mode_of(path: Path) -> Int? {
+  main_host().run_function(() => file_details.metadata(path, follow: false))?.mode
+}
+
+test "a private log that was removed is written anew as private" with scenarios {
+  with_driver(() => {
+    driver = start_with_asset()
+    expect mode_of("db/labels.log") == 0o644
+    Visit.chmod(0o600).perform()
+    scenarios.remove_file("db/labels.log")
+    expect finish(driver, "compact\n") == CommandResult { stdout: "ok\n" }
+    expect mode_of("db/labels.log") == 0o600
+  })
+}
+
 // Runs the driver with 1 MB of memory, and returns what it printed.
 fn answers_in_little_memory(input: [u8]) -> Text {
   with Fs, Disk, FileInfo, FileControl = FakeDisk.new(),
