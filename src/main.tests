@@ -947,6 +947,32 @@ test "a private log that was removed is written anew as private" with scenarios 
   })
 }
 
+test "a change of permissions while compact is writing lasts" with scenarios {
+  (before, after) = each((0o644, 0o600), (0o600, 0o660))
+  with_driver(() => {
+    var operation = 1
+    loop {
+      scenarios.remove_file("db/labels.log")
+      driver = start_with_asset()
+      Visit.chmod(before).perform()
+      (result, was_writing) = sim.pause_at_file_operation(
+        operation,
+        1m,
+        () => finish(driver, "compact\n"),
+        _ => {
+          Visit.chmod(after).perform()
+          read_file("db/labels.tmp") == own_log  // The first time, it has yet to be synced.
+        },
+      )
+      expect result == CommandResult { stdout: "ok\n" } and was_writing is not none
+      if was_writing == true { break }
+      operation += 1
+    }
+
+    expect mode_of("db/labels.log") == after
+  })
+}
+
 // Runs the driver with 1 MB of memory, and returns what it printed.
 fn answers_in_little_memory(input: [u8]) -> Text {
   with Fs, Disk, FileInfo, FileControl = FakeDisk.new(),
