@@ -973,6 +973,65 @@ test "a change of permissions while compact is writing lasts" with scenarios {
   })
 }
 
+// The permissions are changed before each file operation in turn, and the old log may be removed
+// then too. Only the few calls just before the rename may lose the change. A log that its owner
+// can't write has two more such moments, as compact lends it that right and takes it back.
+test "whenever the log's permissions are changed, that lasts, unless it's just before the rename"
+    with scenarios {
+  (before, after, instants) =
+    each((0o644, 0o600, 8), (0o600, 0o660, 8), (0o644, 0, 8), (0o444, 0o640, 10), (0, 0o660, 10))
+  is_removed = each(false, true)
+  with_driver(() => {
+    var operation = 1, lost = 0
+    loop {
+      scenarios.remove_file("db/labels.log")
+      driver = start_with_asset()
+      (old_inode, _) = log_on_disk()
+      Visit.chmod(before).perform()
+      (result, visited) = sim.pause_at_file_operation(
+        operation,
+        1m,
+        () => finish(driver, "compact\n"),
+        _ => {
+          Visit.chmod(after).perform()
+          if is_removed and log_on_disk().0 == old_inode { scenarios.remove_file("db/labels.log") }
+        },
+      )
+      expect result == CommandResult { stdout: "ok\n" }
+      if visited is none { break }
+      if mode_of("db/labels.log") != after {
+        expect mode_of("db/labels.log") == before
+        lost += 1
+      }
+
+      operation += 1
+    }
+
+    expect lost == instants
+  })
+}
+
+test "nobody else can open labels.tmp while a removed private log is written anew" with scenarios {
+  with_driver(() => {
+    var operation = 1
+    loop {
+      scenarios.remove_file("db/labels.log")
+      driver = start_with_asset()
+      Visit.chmod(0o600).perform()
+      scenarios.remove_file("db/labels.log")
+      (_, seen) = sim.pause_at_file_operation(
+        operation,
+        1m,
+        () => finish(driver, "compact\n"),
+        _ => [mode_of("db/labels.tmp"), mode_of("db/labels.log")],
+      )
+      modes = seen else break
+      expect modes.all(mode => mode is none | some(0o600))
+      operation += 1
+    }
+  })
+}
+
 // Runs the driver with 1 MB of memory, and returns what it printed.
 fn answers_in_little_memory(input: [u8]) -> Text {
   with Fs, Disk, FileInfo, FileControl = FakeDisk.new(),

@@ -428,6 +428,19 @@ test "a log that its owner may no longer write or read is compacted, and keeps i
   expect Fs.files["db/labels.log"] == "{first_line}062a0213 del|a\n".bytes
 }
 
+test "a removed log is written anew with its mode, owner and group, which outlast a power cut" {
+  write_log(first_line)
+  var store = Store.open("db")
+  mode = each(0o600, 0o664, 0o440, 0)
+  file_details.chown("db/labels.log", 7, 8)
+  file_details.chmod("db/labels.log", mode)
+  io.remove("db/labels.log")
+  store.compact()
+  Disk.restart(each(0..10))
+  found = file_details.metadata("db/labels.log", follow: false)
+  expect (found?.mode, found?.user, found?.group) == (mode, 7, 8)
+}
+
 test "a store that has failed can be replaced by a new one" {
   write_log(first_line)
   var store = Store.open("db")
