@@ -24,7 +24,8 @@ Overwriting it, as a put would, lets one mistyped tag erase a machine with the a
 - A start doesn't copy the log, so two chains of faults can leave a record that the next run can't tell from a saved one. In one, its sync fails, and the driver is killed or the disk fails again before it's cut off. In the other, the driver is killed before the sync, and the next start's own sync fails. A later power cut can then lose that record along with the changes just after it, or leave the log damaged. So after a disk failure, run `compact` first, which rewrites the log. A driver that's killed just then prints nothing, so on a failing disk, do that after a kill too.
 - A second program on a folder waits until the first has closed it.
 - A put, a del, a rename or a retag stops with `storage` if the log has been removed. Only compact writes it anew.
-- Compact's new log has the old one's permissions. If they don't let its owner read and write it, compact allows that for as long as it takes to open it, so a kill just then leaves it allowed.
+- If the log's permissions don't let its owner read and write it, compact allows that on the new log for as long as it takes to open it. A kill just then leaves it allowed, and a change of permissions in that instant can be undone.
+- If the driver's user can't give the new log the old one's group, the new group and everyone else get at most what both had.
 - A record that crosses a 512-byte sector of the log is synced before its LF is written, so that a power cut can only leave a torn write. That change takes two syncs. A disk that leaves stray bytes in an unsynced sector could still leave an LF there, and so a damaged line.
 - Fields are bytes, and needn't be UTF-8. A CR before the LF is part of the last field, so that line is malformed.
 - The one argument is always the folder, even if it looks like an option.

@@ -46,7 +46,7 @@ A start cuts off up to 1,067 bytes after the log's last LF, since a crash can le
 - It misses a change in the instant before compact's rename. In the same way, a copy over the log can be spoiled if it comes in the instant in which a put, a del, a rename or a retag writes, or the start cuts off a torn write.
 - A swap of the folder during an operation may go unnoticed until the next, so that one change can be answered and go to the old folder. A folder that was only moved isn't a restore, and the driver keeps to it.
 
-If the log has been removed, compact writes it anew from the table. But if that happens in the instant after its rename, it stops with `storage`, and the log is empty or absent. Reading the log, changing its permissions or making a hard link to it does no harm to a running driver.
+If the log has been removed, compact writes it anew from the table. But if that happens in the instant after its rename, it stops with `storage`, and the log is empty or absent. Reading the log, changing its permissions or making a hard link to it does no harm to a running driver. Compact's new log has the old one's last permissions, even if that was removed. Only a change in the instant when the log is replaced can be undone.
 
 ## The library
 The library is for this project's modules, and isn't a package. Other tools run the driver.
@@ -117,6 +117,7 @@ These are the steps of P5, that reopening or compacting never changes a later an
 - A kill, also during compact or recovery, keeps every answered change, and the one under way wholly or not at all, even a rename of many assets (P4). It leaves a retagged asset with just one of its two tags (P8). The same goes for a power cut or a disk failure, with one exception that NOTES.md explains. If a record's sync fails and it isn't cut off, which takes a kill or a second failure too, the log needs `compact`. The tests show that the log is safe again after that.
 - Reopening and compacting never change later answers (P5). The driver is compared with a plain model.
 - That the lines which compact encodes reach labels.tmp, and that opening and compacting succeed on a disk that works, also after the log was read, linked to, given other permissions or removed.
+- That the new log has the old one's last mode, owner and group. It's proved only that compact asks for them to be copied from the open log, between writing labels.tmp and renaming it.
 - That a restored log stays as it was, whichever of compact's file operations the restore comes before, except the rename itself. Also that a put, a del, a rename or a retag stops with `storage` after a restore, or after an overwrite of the same length at any of its file operations but those around a write.
 - The driver: splitting its input, shortening a huge line (it's proved only that shortening one field keeps its verdict), refusing an unknown operation, a wrong field count or a wrong FIELD, printing answers, and exit codes.
 - Two drivers on one folder take turns. A store that has failed lets go of its folder, and one whose folder is only moved keeps to it. One that was waiting while the folder was swapped stops at its first change.

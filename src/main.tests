@@ -978,8 +978,13 @@ test "a change of permissions while compact is writing lasts" with scenarios {
 // can't write has two more such moments, as compact lends it that right and takes it back.
 test "whenever the log's permissions are changed, that lasts, unless it's just before the rename"
     with scenarios {
-  (before, after, instants) =
-    each((0o644, 0o600, 8), (0o600, 0o660, 8), (0o644, 0, 8), (0o444, 0o640, 10), (0, 0o660, 10))
+  (before, after, instants) = each(
+    (0o644, 0o600, 7),
+    (0o600, 0o660, 7),
+    (0o644, 0, 7),
+    (0o444, 0o640, 9),
+    (0, 0o660, 10),  // It takes one more call to make labels.tmp unreadable again.
+  )
   is_removed = each(false, true)
   with_driver(() => {
     var operation = 1, lost = 0

@@ -398,6 +398,8 @@ pub fn Store.compact(edit self) {
     io.Folder.rename,
     io.Folder.open_appender,
     io.Folder.sync,
+    io.File.sync,
+    file_details.copy_permissions,
     file_details.set_metadata,
   ]
   claim before io.Folder.remove(_, name, _) { name == "labels.tmp" }
@@ -424,12 +426,23 @@ pub fn Store.compact(edit self) {
       and after io.Folder.stage_with(_, _, _, _, _, _) returned _ { was_unchanged(log) }
   }
 
-  claim before io.Folder.remove(_, _, _) { was_not_swapped(old @path, old @folder) }
-
   // Nor is such a log taken for the new one, which the next compact could then overwrite.
   claim if succeeds {
     @log is some(log) and any io.Folder.stat(_, name) returned some(draft) {
       name == "labels.tmp" and describes(draft, log)
+    }
+  }
+
+  // Nothing is touched in a folder that the next start won't open.
+  claim before io.Folder.remove(_, _, _) { was_not_swapped(old @path, old @folder) }
+  claim before io.Folder.stage_with(_, _, _, _, _, _) { was_not_swapped(old @path, old @folder) }
+
+  // The harm to rule out: the new log gets permissions that the old one no longer has.
+  claim before io.Folder.rename(_, _, _, _, _) {
+    old @log is some(log) and after io.Folder.stage_with(_, _, _, _, _, _) returned _ {
+      any file_details.copy_permissions<io.File, io.File>(from, _, _) returned _ {
+        identical(from, log.appender.file)
+      }
     }
   }
 
@@ -453,9 +466,14 @@ pub fn Store.compact(edit self) {
   @folder.stage_with(
     log_name,
     at: draft_name,
+    mode: 0o600,  // for when the log has been removed, until its permissions are copied
     add => @inventory.each_record(record => add(records.encode(record))),
   )
   draft = @folder.stat(draft_name) else fail @folder.error(draft_name, :missing)
+
+  // Writing takes a while, so the permissions that the draft began with may be out of date.
+  draft_file = open_draft(@folder)
+  pass_on_permissions(log.appender.file, draft_file)
 
   // A durable rename would first sync the draft again, and a restore could come in that time.
   check_unchanged(@folder, log)
@@ -471,6 +489,7 @@ pub fn Store.compact(edit self) {
   }
 
   log.modified = draft.modified
+  draft_file.sync()  // for its permissions
   @folder.sync()
   @log = log
 }
@@ -508,6 +527,25 @@ fn check_unchanged(folder: io.Folder, log: LockedLog) {
   }
 }
 
+// The draft has the log's permissions, which may not let its owner read it.
+fn open_draft(folder: io.Folder) -> io.File {
+  folder.open(draft_name) catch io.Error { reason: :denied, .. } {
+    file_details.set_metadata(folder, draft_name, mode: 0o600)
+    folder.open(draft_name)
+  }
+}
+
+// They're taken from the open log, which still has them if it's been removed.
+fn pass_on_permissions(log: io.File, draft: io.File) {
+  if file_details.copy_permissions(log, draft) { return }
+
+  // This user can't give the draft the log's group. So its own group and everyone else get only
+  // what both have on the log, and no more than they had on the draft.
+  mode = file_details.metadata_of(log).mode
+  common = mode & (mode >> 3) & file_details.metadata_of(draft).mode & 0o7
+  file_details.set_metadata(draft, mode: (mode & 0o700) | (common << 3) | common)
+}
+
 // The new log has the old one's permissions, which may have been taken away while that was open.
 // Its owner gets to read and write it for just as long as it takes to open it.
 fn open_despite_permissions(folder: io.Folder, draft: io.Stat) -> io.Appender {
@@ -516,9 +554,15 @@ fn open_despite_permissions(folder: io.Folder, draft: io.Stat) -> io.Appender {
     fail folder.error(log_name, :changed)
   }
 
-  file_details.set_metadata(folder, log_name, mode: found.mode | 0o600)
+  lent_mode = found.mode | 0o600
+  file_details.set_metadata(folder, log_name, mode: lent_mode)
   log = folder.open_appender(log_name)
-  file_details.set_metadata(log.file, mode: found.mode)
+
+  // Any other mode is someone's change since, which has to last.
+  if file_details.metadata_of(log.file).mode == lent_mode {
+    file_details.set_metadata(log.file, mode: found.mode)
+  }
+
   log
 }
 

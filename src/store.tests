@@ -441,6 +441,35 @@ test "a removed log is written anew with its mode, owner and group, which outlas
   expect (found?.mode, found?.user, found?.group) == (mode, 7, 8)
 }
 
+// The log's group is one that this user isn't in, so the new log gets the user's own.
+test "a log whose group can't be kept gives nobody more than it did" {
+  write_log(first_line)
+  file_details.chown("db", 7, 8)
+  file_details.chown("db/labels.log", 7, 8)
+  (Fs.user, Fs.group) = (7, 9)
+  var store = Store.open("db")
+  (mode, is_removed, expected) = each(
+    (0o664, false, 0o644),
+    (0o640, false, 0o600),
+    (0o604, false, 0o600),
+    (0o644, true, 0o644),
+    (0o440, true, 0o400),
+  )
+  file_details.chmod("db/labels.log", mode)
+  if is_removed { io.remove("db/labels.log") }
+  store.compact()
+  expect file_details.metadata("db/labels.log", follow: false)?.mode == expected
+}
+
+test "compact works on a disk that chooses each file's mode or owner" {
+  (Fs.fixed_mode, Fs.mapped_user) = (each(none, some(0o755)), each(none, some(65534)))
+  var store = Store.open("/tmp/db")
+  _ = store.put("a", labels("x", "y", "z"))
+  if each(false, true) { io.remove("/tmp/db/labels.log") }
+  store.compact()
+  expect io.read_text("/tmp/db/labels.log") == "40cb0720 put|a|1|x|2|y|3|z\n"
+}
+
 test "a store that has failed can be replaced by a new one" {
   write_log(first_line)
   var store = Store.open("db")

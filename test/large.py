@@ -9,6 +9,7 @@ import zlib
 ASSETS = 1_000_000
 WIDTH = int(sys.argv[1]) if len(sys.argv) > 1 else 8
 LOG = "db/labels.log"
+DRAFT = "db/labels.tmp"
 
 
 def field(letter, number):
@@ -55,6 +56,17 @@ symbols = b"".join(b"%d|1|%s\n" % (id, field(b"L", id)) for id in range(1, 3 * A
 expect("list and compact", [(b"list", symbols + b"end"), (b"compact", b"ok")])
 with open(LOG, "rb") as log:
     assert log.read() == b"".join(records)
+
+# The log is made private while compact is writing labels.tmp.
+os.chmod(LOG, 0o644)
+driver = subprocess.Popen([os.environ["PROGRAM"], "db"], stdin=subprocess.PIPE, stdout=subprocess.PIPE)
+driver.stdin.write(b"compact\n")
+driver.stdin.close()
+while driver.poll() is None and not (os.path.exists(DRAFT) and os.path.getsize(DRAFT) > 0):
+    time.sleep(0.001)
+os.chmod(LOG, 0o600)
+assert driver.stdout.read() == b"ok\n" and driver.wait() == 0
+assert os.stat(LOG).st_mode & 0o777 == 0o600
 
 expect("get each asset", [
     (b"get|" + field(b"T", n), b"|".join(field(b"L", 3 * n + k) for k in (1, 2, 3)))

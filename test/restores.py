@@ -78,3 +78,12 @@ for change in CHANGES:
             assert driver.finish(change) == (1, "", "storage"), (change, swap)
         assert LOG.read_bytes() == Path("saved").read_bytes()
         assert Path("db.old/labels.log").read_bytes() == own
+
+# A private log is removed.
+os.umask(0o022)
+shell("rm -rf db")
+driver = Driver()
+driver.expect("put|a|x|y|z", "ok 1 2 3")
+shell(f"chmod 600 {LOG}; rm {LOG}")
+assert driver.finish("compact") == (0, "ok\n", "")
+assert LOG.stat().st_mode & 0o777 == 0o600
