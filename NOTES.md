@@ -1,10 +1,5 @@
 # Notes
 
-## Open questions
-**What should a retag do when another asset already has the tag NEW?** The ticket that added retag doesn't say, and lists no refusal for it. For now it's refused with a new answer, `error taken`, which comes after `error missing`, and such a record in the log is damaged. To replace the other asset, `del` it first.
-
-Overwriting it, as a put would, lets one mistyped tag erase a machine with the answer `ok`, against rule 2. And `list` and `find` couldn't then answer as before, as the ticket says they do, without breaking rule 1. If overwriting is wanted after all, it can be allowed later, and every log written until then still opens.
-
 ## Rules that must always hold
 1. A label's count is the number of asset fields that name it, so an identifier that an asset still names is never freed.
 2. An asset reads back with the labels that it was last given, by a put or a rename. No identifier stands for two labels, and no label has two identifiers.
