@@ -102,7 +102,7 @@ The proofs are about the library. The driver's reading and printing, and what a 
 - Compact makes one record for each asset, in bytewise tag order, and leaves the table alone. It then syncs labels.tmp, renames it over the log and syncs the folder, in that order (R7). Later changes go to the new log. That the records reach labels.tmp is only tested.
 - After it has written labels.tmp, compact looks at labels.log again, and renames only if that's absent, or is still the store's own file with the same length and modification time (R8). After the rename, it succeeds only if the log is the file that it saw as labels.tmp, with the same length and time. Neither check looks at the contents.
 - A change is written only after the open log was seen to have the modification time that the store last noted (R8). That the store notes the right time is only tested.
-- A change or a compact writes only after it has looked up the store's name, and found no other folder there (R13).
+- A change or a compact writes only after it has looked up the store's name, and found no other folder there (R13). That it stops if the lookup fails, and goes on if the folder was only moved, is only tested.
 
 **Reopening and compacting** (src/reopening.stet)
 - Replaying a change's record has the same effect as the change.
@@ -117,6 +117,7 @@ These are the steps of P5, that reopening or compacting never changes a later an
 - A kill, also during compact or recovery, keeps every answered change, and the one under way wholly or not at all, even a rename of many assets (P4). It leaves a retagged asset with just one of its two tags (P8). The same goes for a power cut or a disk failure, with one exception that NOTES.md explains. If a record's sync fails and it isn't cut off, which takes a kill or a second failure too, the log needs `compact`. The tests show that the log is safe again after that.
 - Reopening and compacting never change later answers (P5). The driver is compared with a plain model.
 - That the lines which compact encodes reach labels.tmp, and that opening and compacting succeed on a disk that works, also after the log was read, linked to, given other permissions or removed.
+- That a store which nothing else touches never stops with `storage`.
 - That the new log has the old one's last mode, owner and group. It's proved only that compact asks for them to be copied from the open log, between writing labels.tmp and renaming it.
 - That a restored log stays as it was, whichever of compact's file operations the restore comes before, except the rename itself. Also that a put, a del, a rename or a retag stops with `storage` after a restore, or after an overwrite of the same length at any of its file operations but those around a write.
 - The driver: splitting its input, shortening a huge line (it's proved only that shortening one field keeps its verdict), refusing an unknown operation, a wrong field count or a wrong FIELD, printing answers, and exit codes.

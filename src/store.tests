@@ -1,5 +1,6 @@
 import file_details
 import system { FakeDisk }
+import tasks
 
 with Fs, Disk, FileInfo, FileControl = FakeDisk.new()
 
@@ -383,6 +384,31 @@ test "a store writes unless its name leads to another folder, and only ever to i
   if successor is :other_folder { io.rename("name", "other") }
   expect (io.read_text(own_log) == before) == is_swapped
   if is_swapped or not shares_log { expect io.read_text(other_log) == before }
+}
+
+test "a store that can't tell where its name leads doesn't write" {
+  Fs.write_file("top/db/labels.log", first_line.repeat(2))
+  var store = Store.open("top/db")
+  file_details.chmod("top", 0)
+  expect each(Write.all).perform(edit store) fails io.Error { reason: :denied, .. }
+  expect Fs.files["top/db/labels.log"] == first_line.repeat(2).bytes
+}
+
+// Time passes, so each write gives the log another modification time. The long put crosses a
+// sector.
+test "a store that nothing else touches never fails, whatever it writes" (writes: List<Write>) {
+  write_log(first_line + each("", "torn"))
+  _ = tasks.sleep(1s)
+  var store = Store.open("db")
+  long = "x".repeat(255)
+  for write in writes {
+    _ = tasks.sleep(1s)
+    write.perform(edit store) catch Refusal(_) {}
+    _ = tasks.sleep(1s)
+    _ = store.put("a", labels("h", long, long))
+  }
+
+  expect store.get("a").host == "h"
 }
 
 // Compact removes labels.tmp first, which would be the only copy.
