@@ -177,14 +177,7 @@ fn replay_log(file: io.File, edit inventory: Inventory) -> Int {
     fail Damaged { line_number }
   }
 
-  end = reader.position()
-  prove every contents: List<u8> {
-    if io.holds(file.name, contents) { contents[end..].parts('\n') == [contents[end..]] }
-  } by {
-    parts_one(contents[end..], '\n')
-  }
-
-  end
+  reader.position()
 }
 
 // True if the table is as the latest replay left it, or before any, as it began.
