@@ -1,21 +1,19 @@
 # Notes
 
 ## Rules that must always hold
-1. A label's count is the number of asset fields that name it, so an identifier that an asset still names is never freed.
-2. An asset reads back with the labels that it was last given, by a put or a rename. No identifier stands for two labels, and no label has two identifiers.
+1. A label's count is the number of asset fields that name it, so an identifier that an asset still names is never freed. No identifier stands for two labels, and no label has two identifiers.
+2. An asset reads back under its latest tag, with the labels and identifiers that a put or a rename last gave it. So a retag changes nothing but one asset's tag: no other asset, and no symbol.
 3. A new label gets the least identifier that wasn't live before its put or rename, and a label that's live keeps its own. The one exception is a rename to a new label that leaves no field naming the old one, whose identifier the new one takes over.
 4. A well-formed put is refused only when it's for a new asset and the table is full, and a full table never refuses a rename or a retag. A refusal changes nothing.
-5. A change that was answered is never lost, and one that was interrupted is there wholly or not at all. So a rename is there for all of its assets or for none.
+5. A change that was answered is never lost, and one that was interrupted is there wholly or not at all. So a rename is there for all of its assets or for none, and a retagged asset has its old tag or its new one, never both or neither.
 6. Reopening or compacting never changes a later answer.
 7. A damaged log is reported, and never repaired, cut or guessed at. A start never cuts more than 1,067 bytes off the log.
 8. Within the limits that README.md gives, a running store never writes to or replaces a log that someone else has put in place or written to, and never answers a change that a restored folder lacks.
-9. On a working disk, a store that nothing else touches never stops with `storage`, and compact of a log that only this store has changed succeeds.
+9. On a working disk, a store whose folder and log nothing else changes never stops with `storage`, in a compact or anywhere else.
 10. A rename changes every field that it matches, and no other. Beforehand, `assets` with the same label and field lists exactly the assets that it matches.
-11. After a retag, the asset reads back under its new tag with the labels and identifiers that it had under the old one. No other asset is lost or changed, and no symbol.
-12. After a kill, a retagged asset has its old tag or its new one, never both or neither, and the new one if the retag was answered.
 
 ## Other rules
-- If a write or a sync fails, the driver doesn't answer that operation, prints `storage` and exits with 1. The change is then in the log wholly or not at all. In the library, the store lets go of the folder and fails every later call.
+- If a write or a sync fails, the driver doesn't answer that operation, prints `storage` and exits with 1.
 - A start doesn't copy the log, so two chains of faults can leave a record that the next run can't tell from a saved one. In one, its sync fails, and the driver is killed or the disk fails again before it's cut off. In the other, the driver is killed before the sync, and the next start's own sync fails. A later power cut can then lose that record along with the changes just after it, or leave the log damaged. So after a disk failure, run `compact` first, which rewrites the log. A driver that's killed just then prints nothing, so on a failing disk, do that after a kill too.
 - A second program on a folder waits until the first has closed it.
 - A put, a del, a rename or a retag stops with `storage` if the log has been removed. Only compact writes it anew.
