@@ -17,8 +17,15 @@ fn with_driver(files: [(Str, [u8])] = [], scene: fn()) {
 
 test "the driver takes exactly one argument" with scenarios {
   with_driver(() => {
-    expect run_command(each("", "db other"))
+    expect run_command(each("", "db other"), input: each("", "list\n"))
       == CommandResult { exit_code: 2, stderr: "usage: labels FOLDER\n" }
+  })
+}
+
+test "the argument is a folder, even if it looks like an option" with scenarios {
+  with_driver(() => {
+    expect run_command("--help", input: "put|a|x|y|z\nassets")
+      == CommandResult { stdout: "ok 1 2 3\na|x|y|z\nend\n" }
   })
 }
 
@@ -77,6 +84,19 @@ test "a field may have 255 bytes" with scenarios {
     expect answers("put|{most}|{most}|y|z\nput|a|x|{most}x|z\nput|{most}x|x||z\nfrob|{most}x\n")
       == "ok 1 2 3\nerror long\nerror malformed\nerror malformed\n"
     expect answers("get|{most}\n") == "{most}|y|z\n"
+  })
+}
+
+test "fields are compared, sorted and measured as bytes" with scenarios {
+  with_driver(() => {
+    expect answers(
+      "put|é|x|x | x\nput|z|x|X|Zürich\nput| |x|x|x\nassets\n"
+        + "list\r\nput|a|x|y|z\r\nfind|x\u{7f}\n"
+        + "put|a|x|x|{"é".repeat(128)}\nput|a|x|x|{"é".repeat(127)}e\nfind|x\n"
+    )
+      == "ok 1 2 3\nok 1 4 5\nok 1 1 1\n |x|x|x\nz|x|X|Zürich\né|x|x | x\nend\n"
+        + "error malformed\n".repeat(3)
+        + "error long\nok 1 1 6\n1|7|x\n"
   })
 }
 
@@ -246,6 +266,16 @@ test "recovery cuts a torn write, and ignores labels.tmp" with scenarios {
   )
 }
 
+test "the gaps between recorded identifiers are filled in order, across a compact" with scenarios {
+  with_driver([("db/labels.log", "777908da put|a|2|p|999999999|q|5|r\n")], () => {
+    expect answers("put|a|r|p|q\nput|b|s|t|u\nput|c|v|q|q\ndel|b\nrename|q|w|model\ncompact\n")
+      == "ok 5 2 999999999\nok 1 3 4\nok 6 999999999 999999999\nok\nok 1 1\nok\n"
+    expect answers("put|d|n1|n2|n3\nrename|q|far\nlist\n")
+      == "ok 3 4 7\nok 999999999 2\n"
+        + "1|1|w\n2|1|p\n3|1|n1\n4|1|n2\n5|1|r\n6|1|v\n7|1|n3\n999999999|2|far\nend\n"
+  })
+}
+
 test "puts, dels and earlier compacts don't make compact refuse" with scenarios {
   with_driver(() => {
     expect answers(
@@ -316,6 +346,18 @@ test "the longest record is a torn write if its LF was lost" with scenarios {
     expect answers("find|HQ\nput|pc3|web3|X1|HQ\n") == "2|2|HQ\nok 5 6 2\n"
     expect answers("retag|pc3|pc1\nassets\n")
       == "error taken\npc1|web1|T14|HQ\npc2|web2|T14|HQ\npc3|web3|X1|HQ\nend\n"
+  })
+}
+
+test "a put or a del that can't follow the earlier lines is damaged" with scenarios {
+  (log, number) = each(
+    ("404506fc put|a|7|h|7|h|7|h\n4135072c put|a|7|x|7|x|7|x\n", 2),
+    ("40cb0720 put|a|1|x|2|y|3|z\n131503cf retag|a|b\n062a0213 del|a\njunk\ntorn", 3),
+  )
+  with_driver([("db/labels.log", log)], () => {
+    expect run_command("db", input: "assets\n")
+      == CommandResult { exit_code: 3, stderr: "damaged line {number}\n" }
+    expect read_file("db/labels.log") == log
   })
 }
 
