@@ -1,0 +1,121 @@
+// Replacing the log with a shorter one, which is first written as a draft, labels.tmp (R7).
+part of store
+
+// Replaces the log with one record for each asset. Identifiers stay as they are. It fails with
+// `changed` if something else has replaced the log or the folder, or has written to the log, and
+// leaves that file alone.
+pub fn Store.compact(edit self) {
+  spec assets = (old @inventory).assets_by_tag()
+  claim identical(@inventory, old @inventory)
+
+  // Each record that's written is the next asset's, as it is now.
+  claim before records.encode(record) {
+    has_record(old @inventory, record)
+      and record.is_valid()
+      and record is :put(tag, _, _)
+      and assets.get(records.encode.calls.size)?.0 == tag
+  }
+
+  // The harm to rule out: the only copy of the data is touched before a whole new one is synced.
+  claim never uses files except [
+    files.read,
+    io.Folder.remove,
+    io.Folder.stage_with,
+    io.Folder.rename,
+    io.Folder.open_appender,
+    io.Folder.sync,
+    io.File.sync,
+    file_details.copy_permissions,
+    file_details.set_metadata,
+  ]
+  claim before io.Folder.remove(_, name, _) { name == "labels.tmp" }
+  claim before io.Folder.stage_with(_, _, at, _, is_synced, _) {
+    at == "labels.tmp" and is_synced and not io.Folder.stage_with called
+  }
+
+  claim before io.Folder.rename(_, from, to, _, _) {
+    from == "labels.tmp"
+      and to == "labels.log"
+      and io.Folder.stage_with returned _
+      and records.encode.calls.size == assets.size
+  }
+
+  claim if succeeds {
+    io.Folder.rename returned _
+      and after io.Folder.rename(_, _, _, _, _) returned _ { io.Folder.sync(path: "") returned _ }
+  }
+
+  // The harm to rule out: a log that someone else has put in place or written to is overwritten.
+  claim before io.Folder.remove(_, _, _) { old @log is some(log) and was_unchanged(log) }
+  claim before io.Folder.rename(_, _, _, _, _) {
+    old @log is some(log)
+      and after io.Folder.stage_with(_, _, _, _, _, _) returned _ { was_unchanged(log) }
+  }
+
+  // Nor is such a log taken for the new one, which the next compact could then overwrite.
+  claim if succeeds {
+    @log is some(log) and any io.Folder.stat(_, name) returned some(draft) {
+      name == "labels.tmp" and describes(draft, log)
+    }
+  }
+
+  // Nothing is touched in a folder that the next start won't open.
+  claim before io.Folder.remove(_, _, _) { was_not_swapped(old @path, old @folder) }
+  claim before io.Folder.stage_with(_, _, _, _, _, _) { was_not_swapped(old @path, old @folder) }
+
+  // The harm to rule out: the new log gets permissions that the old one no longer has.
+  claim before io.Folder.rename(_, _, _, _, _) {
+    old @log is some(log) and after io.Folder.stage_with(_, _, _, _, _, _) returned _ {
+      any file_details.copy_permissions<io.File, io.File>(from, _, _) returned _ {
+        identical(from, log.appender.file)
+      }
+    }
+  }
+
+  // Later changes go to the new log, or else the store is closed.
+  claim before io.Folder.open_appender(_, name) {
+    name == "labels.log" and io.Folder.rename returned _
+  }
+
+  claim if succeeds {
+    @log is some(log)
+      and any io.Folder.open_appender(_, _) returned opened { identical(log.appender, opened) }
+  } else {
+    @log is none
+  }
+
+  // The open log is about to be the wrong file, so a failure from here on closes the store.
+  var log = @log.take() else fail @closed()
+  check_not_swapped(@path, @folder)
+  check_unchanged(@folder, log)  // Someone may have put a link to labels.tmp there.
+  @folder.remove(draft_name, durable: false)
+  @folder.stage_with(
+    log_name,
+    at: draft_name,
+    mode: 0o600,  // for when the log has been removed, until its permissions are copied
+    add => @inventory.each_record(record => add(records.encode(record))),
+  )
+  draft = @folder.stat(draft_name) else fail @folder.error(draft_name, :missing)
+
+  // Writing takes a while, so the permissions that the draft began with may be out of date.
+  draft_file = open_draft(@folder)
+  pass_on_permissions(log.appender.file, draft_file)
+
+  // A durable rename would first sync the draft again, and a restore could come in that time.
+  check_unchanged(@folder, log)
+  @folder.rename(draft_name, log_name, durable: false)
+
+  // The log is opened by its name, which another file may have taken since the rename.
+  log.appender = @folder.open_appender(log_name) catch io.Error { reason: :denied, .. } {
+    open_despite_permissions(@folder, draft)
+  }
+
+  if draft != log.appender.file.stat() or draft.size != log.appender.size {
+    fail @folder.error(log_name, :changed)
+  }
+
+  log.modified = draft.modified
+  draft_file.sync()  // for its permissions
+  @folder.sync()
+  @log = log
+}
