@@ -24,7 +24,7 @@ fn Store.append(edit self, record: Record) {
   }
 
   // The harm to rule out: a change is saved in a folder that the next start won't open.
-  claim before io.Appender.add(_, _) { was_not_swapped(old @path, old @folder) }
+  claim before io.Appender.add(_, _) { saw_no_other_folder(old @path, old @folder) }
 
   // Only what a failed sync was to save is ever cut off.
   claim before io.Appender.cut_to(log, size) {
@@ -33,8 +33,8 @@ fn Store.append(edit self, record: Record) {
 
   claim if fails {
     old @log is none
-      or check_not_swapped failed _
-      or LockedLog.check_not_overwritten failed _
+      or check_no_other_folder failed _
+      or LockedLog.check_same_time failed _
       or io.File.stat failed _
       or io.Appender.add failed _
       or io.Appender.sync failed _
@@ -42,8 +42,8 @@ fn Store.append(edit self, record: Record) {
 
   var log = @log.take() else fail @closed()
   line = records.encode(record)
-  check_not_swapped(@path, @folder)
-  log.check_not_overwritten()
+  check_no_other_folder(@path, @folder)
+  log.check_same_time()
   if (log.appender.size + line.size - 1) / sector_bytes == log.appender.synced_size / sector_bytes {
     log.add_and_sync(line)
   } else {
@@ -57,7 +57,10 @@ fn Store.append(edit self, record: Record) {
 
 fn LockedLog.add_and_sync(edit self, bytes: [u8]) {
   @appender.add(bytes)
-  @modified = @appender.file.stat().modified  // After the sync, it could be a restore's time.
+
+  // The time is noted before the sync, which is slow. Otherwise a backup that's copied over the log
+  // during the sync would pass for this write, and a change that it lacks would be answered.
+  @modified = @appender.file.stat().modified
   @appender.sync() catch cause {
     // The bytes would read back in the next run without being on the disk. A failed sync tries to
     // cut them off, but doesn't say if that failed too.
@@ -65,5 +68,5 @@ fn LockedLog.add_and_sync(edit self, bytes: [u8]) {
     fail cause
   }
 
-  @check_not_overwritten()
+  @check_same_time()
 }

@@ -46,10 +46,10 @@ pub fn Store.compact(edit self) {
   }
 
   // The harm to rule out: a log that someone else has put in place or written to is overwritten.
-  claim before io.Folder.remove(_, _, _) { old @log is some(log) and was_unchanged(log) }
+  claim before io.Folder.remove(_, _, _) { old @log is some(log) and saw_same_or_removed(log) }
   claim before io.Folder.rename(_, _, _, _, _) {
     old @log is some(log)
-      and after io.Folder.stage_with(_, _, _, _, _, _) returned _ { was_unchanged(log) }
+      and after io.Folder.stage_with(_, _, _, _, _, _) returned _ { saw_same_or_removed(log) }
   }
 
   // Nor is such a log taken for the new one, which the next compact could then overwrite.
@@ -60,8 +60,10 @@ pub fn Store.compact(edit self) {
   }
 
   // Nothing is touched in a folder that the next start won't open.
-  claim before io.Folder.remove(_, _, _) { was_not_swapped(old @path, old @folder) }
-  claim before io.Folder.stage_with(_, _, _, _, _, _) { was_not_swapped(old @path, old @folder) }
+  claim before io.Folder.remove(_, _, _) { saw_no_other_folder(old @path, old @folder) }
+  claim before io.Folder.stage_with(_, _, _, _, _, _) {
+    saw_no_other_folder(old @path, old @folder)
+  }
 
   // The harm to rule out: the new log gets permissions that the old one no longer has.
   claim before io.Folder.rename(_, _, _, _, _) {
@@ -86,8 +88,10 @@ pub fn Store.compact(edit self) {
 
   // The open log is about to be the wrong file, so a failure from here on closes the store.
   var log = @log.take() else fail @closed()
-  check_not_swapped(@path, @folder)
-  check_unchanged(@folder, log)  // Someone may have put a link to labels.tmp there.
+  check_no_other_folder(@path, @folder)
+
+  // If labels.log were now a link to labels.tmp, removing that would delete the only copy.
+  log.check_same_or_removed(@folder)
   @folder.remove(draft_name, durable: false)
   @folder.stage_with(
     log_name,
@@ -101,19 +105,16 @@ pub fn Store.compact(edit self) {
   draft_file = open_draft(@folder)
   pass_on_permissions(log.appender.file, draft_file)
 
-  // A durable rename would first sync the draft again, and a restore could come in that time.
-  check_unchanged(@folder, log)
+  // A restore between these two calls is lost. A durable rename would leave more time for one,
+  // since it first syncs the draft again.
+  log.check_same_or_removed(@folder)
   @folder.rename(draft_name, log_name, durable: false)
 
-  // The log is opened by its name, which another file may have taken since the rename.
   log.appender = @folder.open_appender(log_name) catch io.Error { reason: :denied, .. } {
     open_despite_permissions(@folder, draft)
   }
 
-  if draft != log.appender.file.stat() or draft.size != log.appender.size {
-    fail @folder.error(log_name, :changed)
-  }
-
+  log.check_is_draft(@folder, draft)
   log.modified = draft.modified
   draft_file.sync()  // for its permissions
   @folder.sync()

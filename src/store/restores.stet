@@ -1,8 +1,18 @@
-// Noticing that something else has restored the log or the folder (R8 and R13).
+// Is this still the store's own log? A restore ignores the lock, so each write asks first (R8 and
+// R13). These checks fail with `changed`, and none of them reads the log.
+//
+// What someone did                    What stops a change      What stops a compact
+// put another folder in its place     check_no_other_folder    check_no_other_folder
+// put another log in its place        io.Appender.add          check_same_or_removed
+// changed the log's length            io.Appender.add          check_same_or_removed
+// overwrote it at the same length     check_same_time          check_same_or_removed
+// removed it                          io.Appender.add          nothing: it's written anew
+//
+// After compact has replaced the log, `check_is_draft` asks the same of the new one.
 part of store
 
 // Fails if the path now leads to another folder, which is where the next start would look.
-fn check_not_swapped(path: Path, folder: io.Folder) {
+fn check_no_other_folder(path: Path, folder: io.Folder) {
   // A loop of links is `invalid`, and leads nowhere.
   found = (io.stat(path) catch io.Error { reason: :invalid, .. } { none }) else return
   own = folder.stat() else fail io.error(path, :missing)
@@ -10,7 +20,7 @@ fn check_not_swapped(path: Path, folder: io.Folder) {
 }
 
 // True if the path has been looked up, and didn't lead to any folder but this one.
-spec fn was_not_swapped(path: Path, folder: io.Folder) -> Bool {
+spec fn saw_no_other_folder(path: Path, folder: io.Folder) -> Bool {
   io.stat called and every io.stat(name) returned found {
     name == path
       and if found is some(seen) and seen.kind is :folder {
@@ -23,27 +33,34 @@ spec fn was_not_swapped(path: Path, folder: io.Folder) -> Bool {
   }
 }
 
-// The appender itself notices a log that's been replaced or removed, or has another length.
-fn LockedLog.check_not_overwritten(self) {
+// Fails if the open log's modification time isn't the one that this store last left. The appender
+// only notices that before its first write.
+fn LockedLog.check_same_time(self) {
   if @appender.file.stat().modified != @modified { fail @appender.file.error(:changed) }
 }
 
-// Fails if something else has replaced the log or written to it. It may have been removed.
-fn check_unchanged(folder: io.Folder, log: LockedLog) {
-  own = log.appender.file.stat()
+// Fails unless labels.log is absent, or is still the open log, with the same length and time.
+fn LockedLog.check_same_or_removed(self, folder: io.Folder) {
+  own = @appender.file.stat()
   found = folder.stat(log_name) else return
-  if not found.is_same_file(own)
-      or found.size != log.appender.size
-      or found.modified != log.modified {
+  if not found.is_same_file(own) or found.size != @appender.size or found.modified != @modified {
     fail folder.error(log_name, :changed)
   }
 }
 
 // True if the latest look in the folder was at labels.log, and found this log or nothing.
-spec fn was_unchanged(log: LockedLog) -> Bool {
+spec fn saw_same_or_removed(log: LockedLog) -> Bool {
   last io.Folder.stat(_, name) returned found
     and name == "labels.log"
     and if found is some(seen) { describes(seen, log) }
+}
+
+// Fails unless the log that compact has just opened is the draft, as it was written. It's opened by
+// name, so a restore could otherwise be taken for the store's own log, and later overwritten.
+fn LockedLog.check_is_draft(self, folder: io.Folder, draft: io.Stat) {
+  if draft != @appender.file.stat() or draft.size != @appender.size {
+    fail folder.error(log_name, :changed)
+  }
 }
 
 // True if what was seen is this log's open file, with the length and time that the store knows.
