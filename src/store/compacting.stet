@@ -7,16 +7,6 @@ part of store
 pub fn Store.compact(edit self) {
   spec assets = (old @inventory).assets_by_tag()
   claim identical(@inventory, old @inventory)
-
-  // Each record that's written is the next asset's, as it is now.
-  claim before records.encode(record) {
-    has_record(old @inventory, record)
-      and record.is_valid()
-      and record is :put(tag, _, _)
-      and assets.get(records.encode.calls.size)?.0 == tag
-  }
-
-  // The harm to rule out: the only copy of the data is touched before a whole new one is synced.
   claim never uses files except [
     files.read,
     io.Folder.remove,
@@ -28,60 +18,63 @@ pub fn Store.compact(edit self) {
     file_details.copy_permissions,
     file_details.set_metadata,
   ]
-  claim before io.Folder.remove(_, name, _) { name == "labels.tmp" }
-  claim before io.Folder.stage_with(_, _, at, _, is_synced, _) {
-    at == "labels.tmp" and is_synced and not io.Folder.stage_with called
+
+  // The claims below follow the steps, one for each. First a leftover draft is removed, but only in
+  // a folder that the next start will open, and whose log hasn't been restored.
+  claim before io.Folder.remove(_, name, _) {
+    name == "labels.tmp"
+      and saw_no_other_folder(old @path, old @folder)
+      and old @log is some(log)
+      and saw_same_or_removed(log)
   }
 
+  // One draft is written there, and synced.
+  claim before io.Folder.stage_with(_, _, at, _, is_synced, _) {
+    at == "labels.tmp"
+      and is_synced
+      and not io.Folder.stage_with called
+      and saw_no_other_folder(old @path, old @folder)
+  }
+
+  // Each of its records is the next asset's, as it is now.
+  claim before records.encode(record) {
+    has_record(old @inventory, record)
+      and record.is_valid()
+      and record is :put(tag, _, _)
+      and assets.get(records.encode.calls.size)?.0 == tag
+  }
+
+  // It replaces the log. The harms to rule out: the only copy of the data goes before a whole new
+  // one is synced, or a restore or a change of permissions made during the writing is undone.
   claim before io.Folder.rename(_, from, to, _, _) {
     from == "labels.tmp"
       and to == "labels.log"
       and io.Folder.stage_with returned _
       and records.encode.calls.size == assets.size
+      and old @log is some(log)
+      and after io.Folder.stage_with(_, _, _, _, _, _) returned _ {
+        saw_same_or_removed(log) and has_copied_permissions(log)
+      }
   }
 
+  // Only then is the new log opened.
+  claim before io.Folder.open_appender(_, name) {
+    name == "labels.log" and io.Folder.rename returned _
+  }
+
+  // The folder is synced, so that the replacement outlasts a power cut.
   claim if succeeds {
     io.Folder.rename returned _
       and after io.Folder.rename(_, _, _, _, _) returned _ { io.Folder.sync(path: "") returned _ }
   }
 
-  // The harm to rule out: a log that someone else has put in place or written to is overwritten.
-  claim before io.Folder.remove(_, _, _) { old @log is some(log) and saw_same_or_removed(log) }
-  claim before io.Folder.rename(_, _, _, _, _) {
-    old @log is some(log)
-      and after io.Folder.stage_with(_, _, _, _, _, _) returned _ { saw_same_or_removed(log) }
-  }
-
-  // Nor is such a log taken for the new one, which the next compact could then overwrite.
-  claim if succeeds {
-    @log is some(log) and any io.Folder.stat(_, name) returned some(draft) {
-      name == "labels.tmp" and describes(draft, log)
-    }
-  }
-
-  // Nothing is touched in a folder that the next start won't open.
-  claim before io.Folder.remove(_, _, _) { saw_no_other_folder(old @path, old @folder) }
-  claim before io.Folder.stage_with(_, _, _, _, _, _) {
-    saw_no_other_folder(old @path, old @folder)
-  }
-
-  // The harm to rule out: the new log gets permissions that the old one no longer has.
-  claim before io.Folder.rename(_, _, _, _, _) {
-    old @log is some(log) and after io.Folder.stage_with(_, _, _, _, _, _) returned _ {
-      any file_details.copy_permissions<io.File, io.File>(from, _, _) returned _ {
-        identical(from, log.appender.file)
-      }
-    }
-  }
-
-  // Later changes go to the new log, or else the store is closed.
-  claim before io.Folder.open_appender(_, name) {
-    name == "labels.log" and io.Folder.rename returned _
-  }
-
+  // Later changes go to the log that was opened, which is the draft. Or else the store is closed.
   claim if succeeds {
     @log is some(log)
-      and any io.Folder.open_appender(_, _) returned opened { identical(log.appender, opened) }
+      and (any io.Folder.open_appender(_, _) returned opened { identical(log.appender, opened) })
+      and any io.Folder.stat(_, name) returned some(draft) {
+        name == "labels.tmp" and describes(draft, log)
+      }
   } else {
     @log is none
   }

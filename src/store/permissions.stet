@@ -20,6 +20,13 @@ fn pass_on_permissions(log: io.File, draft: io.File) {
   file_details.set_metadata(draft, mode: (mode & 0o700) | (common << 3) | common)
 }
 
+// True if permissions have been copied from this log's open file, as far as this user may.
+spec fn has_copied_permissions(log: LockedLog) -> Bool {
+  any file_details.copy_permissions<io.File, io.File>(from, _, _) returned _ {
+    identical(from, log.appender.file)
+  }
+}
+
 // The new log has the old one's permissions, which may have been taken away while that was open.
 // Its owner gets to read and write it for just as long as it takes to open it.
 fn open_despite_permissions(folder: io.Folder, draft: io.Stat) -> io.Appender {
