@@ -39,23 +39,46 @@ type LockedLog {
   modified: system.FileTime,  // as this store last left it, so another time means an overwrite
 }
 
+// Put, del, rename and retag each make the same six claims: two that the answer is the table's,
+// three in the terms below, and one that the files are left to `Store.append`, whose own claims
+// give the order of the writes. They differ only in that a rename or a retag may write nothing.
+
+// R3: the log has gained this record's line and nothing else, and all of it is synced. The sizes
+// are only the appender's own account, so the last part adds that a sync was really made.
+spec fn has_saved(before: Store, after: Store, record: Record) -> Bool {
+  line = records.line_of(record) + "\n"
+  before.log is some(LockedLog { appender: earlier, .. })
+    and after.log is some(LockedLog { appender: log, .. })
+    and log.added == earlier.added + line
+    and log.size == earlier.size + line.size
+    and log.synced_size == log.size
+    and io.Appender.sync returned _
+}
+
+// The store is as it was, and hasn't tried to write.
+spec fn has_done_nothing(before: Store, after: Store) -> Bool {
+  identical(after, before) and Store.append never called
+}
+
+// The store is closed, and only because it already was or an append has failed.
+spec fn has_closed(before: Store, after: Store) -> Bool {
+  after.log is none and (before.log is none or Store.append failed _)
+}
+
 // Creates or replaces an asset, and returns its identifiers once the change is on the disk.
 pub fn Store.put(edit self, tag: [u8], labels: Labels) -> Ids {
-  claim if succeeds { io.Appender.sync returned _ }
-  claim before io.Appender.sync(_) { io.Appender.add returned _ }
-  claim never uses files except [Store.append]
   claim if succeeds {
-    is_right_put(old @inventory, @inventory, tag, labels, :stored(result))
-      and has_saved(old self, self, :put(tag, labels, result))
+    old @log is not none and is_right_put(old @inventory, @inventory, tag, labels, :stored(result))
   }
 
   claim if fails Refusal(reason) {
     is_right_put(old @inventory, @inventory, tag, labels, :refused(reason))
-      and identical(self, old self)
-      and Store.append never called
   }
 
-  claim if fails io.Error { @log is none and (old @log is none or Store.append failed _) }
+  claim if succeeds { has_saved(old self, self, :put(tag, labels, result)) }
+  claim if fails Refusal(_) { has_done_nothing(old self, self) }
+  claim if fails io.Error(_) { has_closed(old self, self) }
+  claim never uses files except [Store.append]
 
   @check_open()
   match @inventory.step(:put(tag, labels)) {
@@ -70,20 +93,18 @@ pub fn Store.put(edit self, tag: [u8], labels: Labels) -> Ids {
 
 // Deletes an asset, and returns once the change is on the disk.
 pub fn Store.del(edit self, tag: [u8]) {
-  claim if succeeds { io.Appender.sync returned _ }
-  claim before io.Appender.sync(_) { io.Appender.add returned _ }
-  claim never uses files except [Store.append]
   claim if succeeds {
-    is_right_del(old @inventory, @inventory, tag, :deleted) and has_saved(old self, self, :del(tag))
+    old @log is not none and is_right_del(old @inventory, @inventory, tag, :deleted)
   }
 
   claim if fails Refusal(reason) {
     is_right_del(old @inventory, @inventory, tag, :refused(reason))
-      and identical(self, old self)
-      and Store.append never called
   }
 
-  claim if fails io.Error { @log is none and (old @log is none or Store.append failed _) }
+  claim if succeeds { has_saved(old self, self, :del(tag)) }
+  claim if fails Refusal(_) { has_done_nothing(old self, self) }
+  claim if fails io.Error(_) { has_closed(old self, self) }
+  claim never uses files except [Store.append]
 
   @check_open()
   if @inventory.step(:del(tag)) is :refused(reason) { fail reason }
@@ -94,13 +115,6 @@ pub fn Store.del(edit self, tag: [u8]) {
 // two labels are the same, it writes nothing.
 pub fn Store.rename(edit self, selector: Selector, new_label: [u8]) -> Renamed {
   spec asked = Rename { selector, new_label }
-  claim if succeeds and new_label != selector.label {
-    io.Appender.sync returned _
-      and has_saved(old self, self, :rename(asked, result.old_id, result.new_id))
-  }
-
-  claim before io.Appender.sync(_) { io.Appender.add returned _ }
-  claim never uses files except [Store.append]
   claim if succeeds {
     old @log is not none and is_right_rename(old @inventory, @inventory, asked, :renamed(result))
   }
@@ -109,11 +123,13 @@ pub fn Store.rename(edit self, selector: Selector, new_label: [u8]) -> Renamed {
     is_right_rename(old @inventory, @inventory, asked, :refused(reason))
   }
 
-  claim if fails Refusal or new_label == selector.label {
-    identical(self, old self) and Store.append never called
+  claim if succeeds and new_label != selector.label {
+    has_saved(old self, self, :rename(asked, result.old_id, result.new_id))
   }
 
-  claim if fails io.Error { @log is none and (old @log is none or Store.append failed _) }
+  claim if fails Refusal(_) or new_label == selector.label { has_done_nothing(old self, self) }
+  claim if fails io.Error(_) { has_closed(old self, self) }
+  claim never uses files except [Store.append]
 
   @check_open()
   rename = Rename { selector, new_label }
@@ -130,12 +146,6 @@ pub fn Store.rename(edit self, selector: Selector, new_label: [u8]) -> Renamed {
 // Gives an asset a tag that no other has, and returns once the change is on the disk. If the two
 // tags are the same, it writes nothing.
 pub fn Store.retag(edit self, tag: [u8], new_tag: [u8]) {
-  claim if succeeds and new_tag != tag {
-    io.Appender.sync returned _ and has_saved(old self, self, :retag(tag, new_tag))
-  }
-
-  claim before io.Appender.sync(_) { io.Appender.add returned _ }
-  claim never uses files except [Store.append]
   claim if succeeds {
     old @log is not none and is_right_retag(old @inventory, @inventory, tag, new_tag, :retagged)
   }
@@ -144,25 +154,14 @@ pub fn Store.retag(edit self, tag: [u8], new_tag: [u8]) {
     is_right_retag(old @inventory, @inventory, tag, new_tag, :refused(reason))
   }
 
-  claim if fails Refusal or new_tag == tag {
-    identical(self, old self) and Store.append never called
-  }
-
-  claim if fails io.Error { @log is none and (old @log is none or Store.append failed _) }
+  claim if succeeds and new_tag != tag { has_saved(old self, self, :retag(tag, new_tag)) }
+  claim if fails Refusal(_) or new_tag == tag { has_done_nothing(old self, self) }
+  claim if fails io.Error(_) { has_closed(old self, self) }
+  claim never uses files except [Store.append]
 
   @check_open()
   if @inventory.step(:retag(tag, new_tag)) is :refused(reason) { fail reason }
   if new_tag != tag { @append(:retag(tag, new_tag)) }
-}
-
-// R3: the log has gained this record's line and nothing else, and all of it is synced.
-spec fn has_saved(before: Store, after: Store, record: Record) -> Bool {
-  line = records.line_of(record) + "\n"
-  before.log is some(LockedLog { appender: earlier, .. })
-    and after.log is some(LockedLog { appender: log, .. })
-    and log.added == earlier.added + line
-    and log.size == earlier.size + line.size
-    and log.synced_size == log.size
 }
 
 pub fn Store.get(self, tag: [u8]) -> Labels {

@@ -26,6 +26,10 @@ fn Store.append(edit self, record: Record) {
   // The harm to rule out: a change is saved in a folder that the next start won't open.
   claim before io.Appender.add(_, _) { saw_no_other_folder(old @path, old @folder) }
 
+  // No sync comes before the first write. Unlike `has_saved`, which only sees how a successful
+  // change ends, this gives the order, and covers one that fails.
+  claim before io.Appender.sync(_) { io.Appender.add returned _ }
+
   // Only what a failed sync was to save is ever cut off.
   claim before io.Appender.cut_to(log, size) {
     io.Appender.sync failed _ and size == log.synced_size
