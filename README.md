@@ -76,7 +76,7 @@ A call fails with a `Refusal` or an `io.Error`, and `open` with `Damaged` or an 
 ## What's proved
 The proofs are about the library. The driver's reading and printing, and what a crash leaves, are only tested. R1, P1 and so on are SPEC.md's rules and promises.
 
-**The table in memory** (src/promises.stet)
+**The table in memory** (src/inventory/promises.stet)
 - A label's count is always the number of fields that name it, and its identifier is in use exactly as long as a field does (P1). No label has two identifiers, and every tag and label is a valid field.
 - A put of valid fields is accepted exactly when its tag exists or there are fewer than 1,000,000 assets (P2).
 - A refusal changes nothing, and gives the first reason that applies: `malformed`, `long`, `missing`, and then `taken` or `full`.
@@ -86,7 +86,7 @@ The proofs are about the library. The driver's reading and printing, and what a 
 - Find gives a label's identifier and true count. List gives those for every label, once each, by ascending identifier.
 - Assets gives just the assets that were asked for, once each, in bytewise tag order, with their labels (R9). It refuses a valid label only if no asset matches.
 - A rename of valid labels is accepted exactly when it matches a field, however full the table is. It changes every field that it matches and nothing else of any asset, and answers with R11's identifier and the number of fields changed. A rename of a label to itself changes nothing (R10).
-- A rename to another label changes exactly the assets that `assets` listed for the same label and field (P6, in src/renaming.stet).
+- A rename to another label changes exactly the assets that `assets` listed for the same label and field (P6, in src/inventory/harms.stet).
 - A retag of valid tags is accepted exactly when an asset has the old tag and no other has the new one, however full the table is. The asset keeps its labels and identifiers, and the old tag is free (P7). No other asset changes, and list and find answer as before. A retag to the same tag changes nothing (R12).
 - Recovery accepts a record exactly when R6 allows it, and uses the identifiers that were recorded.
 
@@ -104,7 +104,7 @@ The proofs are about the library. The driver's reading and printing, and what a 
 - A change is written only after the open log was seen to have the modification time that the store last noted (R8). That the store notes the right time is only tested.
 - A change or a compact writes only after it has looked up the store's name, and found no other folder there (R13). That it stops if the lookup fails, and goes on if the folder was only moved, is only tested.
 
-**Reopening and compacting** (src/reopening.stet)
+**Reopening and compacting** (src/inventory/reopening.stet)
 - Replaying a change's record has the same effect as the change.
 - Replaying the records that compact makes gives back the same assets, labels and identifiers.
 - Two tables with the same assets, labels and identifiers give the same answers, now and after any change.

@@ -1,5 +1,6 @@
 // The assets and their symbols, in memory, and the step function that changes them.
-part promises, renaming, reopening, proofs/renames, proofs/tables
+part inventory/renaming, inventory/promises, inventory/harms, inventory/reopening
+part proofs/selectors, proofs/tables
 
 import ./fields { Field }
 import ./symbols { Id, Symbol, Symbols, keeps_labels }
@@ -125,29 +126,6 @@ fn Inventory.retag(edit self, tag: [u8], new_tag: [u8]) -> Answer {
   @assets.swap_remove(tag)
   @assets.put(new_tag, ids)
   :retagged
-}
-
-// The harm to rule out: a retag, whatever its answer, loses or doubles a machine, or changes what
-// one reads back or what `list` and `find` answer.
-pub proof fn retag_loses_nothing(
-  before: Inventory,
-  after: Inventory,
-  tag: [u8],
-  new_tag: [u8],
-  answer: Answer,
-  text: [u8],
-) {
-  require is_right_retag(before, after, tag, new_tag, answer)
-  require answer is :retagged or identical(after, before)
-  claim if before.get(text) returns labels {
-    after.get(if text == tag and answer is :retagged { new_tag } else { text }) returns labels
-  }
-
-  claim if answer is :retagged and new_tag != tag { after.get(tag) fails :missing }
-  claim after.assets.size == before.assets.size
-  claim after.list() == before.list()
-  claim if before.find(text) returns symbol { after.find(text) returns symbol }
-  claim if before.find(text) fails reason { after.find(text) fails reason }
 }
 
 // Repeats a recorded change. Returns false, and changes nothing, if the record breaks R6.

@@ -122,20 +122,3 @@ fn Target.replace_in(self, ids: Ids, new_id: Id) -> Ids {
     location: if @hits(:location, ids.location) { new_id } else { ids.location },
   }
 }
-
-// The harm to rule out: someone checks the list of assets, and the rename then misses one of those,
-// or changes one that wasn't there.
-pub proof fn changes_what_was_listed(
-  before: Inventory,
-  after: Inventory,
-  rename: Rename,
-  renamed: Renamed,
-  tag: [u8],
-) {
-  require is_right_rename(before, after, rename, :renamed(renamed))
-  require rename.new_label != rename.selector.label
-  claim before.list_assets(rename.selector) succeeds
-  claim if before.list_assets(rename.selector) returns listed and before.get(tag) returns was {
-    after.get(tag) returns now and (now != was) == any asset in listed { asset.tag == tag }
-  }
-}
