@@ -132,17 +132,7 @@ fn Inventory.retag(edit self, tag: [u8], new_tag: [u8]) -> Answer {
 pub fn Inventory.replay(edit self, record: Record) -> Bool {
   claim never panics
   claim result == can_follow(old self, record)
-  claim if not result { identical(self, old self) }
-  claim if result and record is :put(tag, labels, ids) {
-    has_stored(old self, self, tag, labels, ids)
-  }
-
-  claim if result and record is :del(tag) { has_deleted(old self, self, tag) }
-  claim if result and record is :rename(rename, _, new_id) {
-    has_renamed(old self, self, rename, new_id)
-  }
-
-  claim if result and record is :retag(tag, new_tag) { has_retagged(old self, self, tag, new_tag) }
+  claim if result { has_applied(old self, self, record) } else { identical(self, old self) }
   claim @assets.size <= old @assets.size + 1
 
   match record {

@@ -215,6 +215,16 @@ spec fn are_one_to_one(live: Symbols, labels: Labels, ids: Ids) -> Bool {
   }
 }
 
+// R4: the table has changed just as the record says, with the identifiers that were recorded.
+spec fn has_applied(before: Inventory, after: Inventory, record: Record) -> Bool {
+  match record {
+    :put(tag, labels, ids) => has_stored(before, after, tag, labels, ids)
+    :del(tag) => has_deleted(before, after, tag)
+    :rename(rename, _, new_id) => has_renamed(before, after, rename, new_id)
+    :retag(tag, new_tag) => has_retagged(before, after, tag, new_tag)
+  }
+}
+
 spec fn has_stored(
   before: Inventory,
   after: Inventory,

@@ -98,15 +98,6 @@ proof fn accept_alike(a: Inventory, b: Inventory, record: Record) {
   }
 }
 
-spec fn has_applied(before: Inventory, after: Inventory, record: Record) -> Bool {
-  match record {
-    :put(tag, labels, ids) => has_stored(before, after, tag, labels, ids)
-    :del(tag) => has_deleted(before, after, tag)
-    :rename(rename, _, new_id) => has_renamed(before, after, rename, new_id)
-    :retag(tag, new_tag) => has_retagged(before, after, tag, new_tag)
-  }
-}
-
 proof fn stay_the_same(
   a: Inventory,
   b: Inventory,
