@@ -1,5 +1,6 @@
 // The assets and their symbols, in memory, and the step function that changes them.
-part inventory/renaming, inventory/promises, inventory/harms, inventory/reopening
+part inventory/selecting, inventory/renaming
+part inventory/promises, inventory/harms, inventory/reopening
 part proofs/selectors, proofs/tables
 
 import ./fields { Field }
@@ -12,9 +13,6 @@ pub data Labels { host: [u8], model: [u8], location: [u8] }
 pub data Ids { host: Id, model: Id, location: Id }
 
 pub data Asset { tag: [u8], labels: Labels }
-
-// The fields that name a label. If `field` is given, only that one of each asset counts.
-pub data Selector { label: [u8], field: Field? = none }
 
 pub data Rename { selector: Selector, new_label: [u8] }
 
@@ -300,23 +298,14 @@ pub fn Inventory.list_assets(self, selector: Selector? = none) -> List<Asset> {
     selector is some(given) and reason == (first_fault([given.label]) else :missing)
   }
 
-  var target: Target? = none
+  var matcher: IdMatcher? = none
   if selector is some(given) {
-    target = Target { id: @find(given.label).id, field: given.field }
+    matcher = IdMatcher { id: @find(given.label).id, field: given.field }
   }
 
-  found = @assets_by_tag(target)
+  found = @assets_by_tag(matcher)
   if found.is_empty() and selector is not none { fail Refusal.missing }
   found.map(((tag, ids)) => Asset { tag, labels: @labels_of(ids) })
-}
-
-// A selector whose label has been looked up, so that a pass over the assets only compares numbers.
-pub data Target { id: Id, field: Field? }
-
-fn Target.hits(self, field: Field, id: Id) -> Bool { id == @id and (@field else field) == field }
-
-fn Target.count_in(self, ids: Ids) -> Int {
-  Int(@hits(:host, ids.host)) + Int(@hits(:model, ids.model)) + Int(@hits(:location, ids.location))
 }
 
 // Passes `handle` one put for each asset, in bytewise tag order. Replaying those gives this state,
@@ -325,15 +314,15 @@ pub fn Inventory.each_record<E>(self, handle: fn(Record) fails E) {
   for (tag, ids) in @assets_by_tag() { handle(:put(tag, @labels_of(ids), ids)) }
 }
 
-// Returns every asset once, or just those that the target hits, in bytewise tag order.
-pub fn Inventory.assets_by_tag(self, target: Target? = none) -> List<([u8], Ids)> {
-  claim if target is none { result.size == @assets.size }
+// Returns every asset once, or just those that the matcher hits, in bytewise tag order.
+pub fn Inventory.assets_by_tag(self, matcher: IdMatcher? = none) -> List<([u8], Ids)> {
+  claim if matcher is none { result.size == @assets.size }
   claim every asset in result {
-    @assets.get(asset.0) == asset.1 and is_wanted(asset.1, target)
+    @assets.get(asset.0) == asset.1 and is_wanted(asset.1, matcher)
   }
 
   claim every tag, ids in @assets {
-    if is_wanted(ids, target) {
+    if is_wanted(ids, matcher) {
       any asset in result { asset.0 == tag }
     }
   }
@@ -342,7 +331,7 @@ pub fn Inventory.assets_by_tag(self, target: Target? = none) -> List<([u8], Ids)
 
   var assets = List<([u8], Ids)>()
   for tag, ids in @assets {
-    if is_wanted(ids, target) { assets.push((tag[..], ids)) }
+    if is_wanted(ids, matcher) { assets.push((tag[..], ids)) }
   }
 
   prove every i in 0..assets.size {
@@ -351,8 +340,4 @@ pub fn Inventory.assets_by_tag(self, target: Target? = none) -> List<([u8], Ids)
 
   assets.sort_by(asset => asset.0)
   assets
-}
-
-fn is_wanted(ids: Ids, target: Target?) -> Bool {
-  if target is some(given) { given.count_in(ids) > 0 } else { true }
 }

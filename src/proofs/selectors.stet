@@ -2,46 +2,46 @@
 part of inventory
 
 // Comparing identifiers finds the same fields as comparing labels.
-proof fn target_hits_selected(inventory: Inventory, selector: Selector, target: Target) {
-  require inventory.symbols.pairs(target.id, selector.label), target.field == selector.field
+proof fn matcher_hits_selected(inventory: Inventory, selector: Selector, matcher: IdMatcher) {
+  require inventory.symbols.pairs(matcher.id, selector.label), matcher.field == selector.field
   claim every ids: Ids {
-    selected_in(inventory.symbols, ids, selector) == target.count_in(ids)
+    selected_in(inventory.symbols, ids, selector) == matcher.count_in(ids)
   }
 
-  claim selected(inventory, selector) == hits_in(inventory.assets, target)
-  claim can_select(inventory, selector) == (hits_in(inventory.assets, target) > 0)
-  claim hits_in(inventory.assets, target) <= references(inventory.assets, target.id)
+  claim selected(inventory, selector) == hits_in(inventory.assets, matcher)
+  claim can_select(inventory, selector) == (hits_in(inventory.assets, matcher) > 0)
+  claim hits_in(inventory.assets, matcher) <= references(inventory.assets, matcher.id)
   claim if selector.field is none {
-    hits_in(inventory.assets, target) == references(inventory.assets, target.id)
+    hits_in(inventory.assets, matcher) == references(inventory.assets, matcher.id)
   }
 
   prove every id: Id {
-    inventory.symbols.pairs(id, selector.label) == (id == target.id)
+    inventory.symbols.pairs(id, selector.label) == (id == matcher.id)
   }
 
   sum_same(
     inventory.assets.values(),
     ids => selected_in(inventory.symbols, ids, selector),
-    ids => target.count_in(ids),
+    ids => matcher.count_in(ids),
   )
 }
 
-proof fn counts_follow_fields(before: [Ids], after: [Ids], target: Target, new_id: Id, id: Id) {
-  require after.size == before.size, new_id != target.id
-  require every at in 0..before.size { after[at] == target.replace_in(before[at], new_id) }
+proof fn counts_follow_fields(before: [Ids], after: [Ids], matcher: IdMatcher, new_id: Id, id: Id) {
+  require after.size == before.size, new_id != matcher.id
+  require every at in 0..before.size { after[at] == matcher.replace_in(before[at], new_id) }
 
-  spec moved = before.sum(ids => target.count_in(ids))
+  spec moved = before.sum(ids => matcher.count_in(ids))
   claim after.sum(ids => ids.count_of(id))
     == before.sum(ids => ids.count_of(id))
-      + if id == new_id { moved } else if id == target.id { -moved } else { 0 }
+      + if id == new_id { moved } else if id == matcher.id { -moved } else { 0 }
 
   if before.size > 0 {
-    counts_follow_fields(before[..before.size - 1], after[..after.size - 1], target, new_id, id)
+    counts_follow_fields(before[..before.size - 1], after[..after.size - 1], matcher, new_id, id)
   }
 }
 
-// If a target hits as many fields as name its identifier, it hits each of them.
-proof fn all_are_hit(assets: Map<List<u8>, Ids>, target: Target) {
-  require hits_in(assets, target) == references(assets, target.id)
-  claim every _, ids in assets { target.count_in(ids) == ids.count_of(target.id) }
+// If a matcher hits as many fields as name its identifier, it hits each of them.
+proof fn all_are_hit(assets: Map<List<u8>, Ids>, matcher: IdMatcher) {
+  require hits_in(assets, matcher) == references(assets, matcher.id)
+  claim every _, ids in assets { matcher.count_in(ids) == ids.count_of(matcher.id) }
 }
