@@ -9,7 +9,7 @@ import server/scenarios {
 }
 import system { FakeDisk, FakeStdin, FakeStdout }
 import tasks
-import ./model { Column, Field, Model, Operation, Tag, Word }
+import ./model { Cell, Field, Model, Operation, Tag, Word }
 
 fn with_driver(files: [(Str, [u8])] = [], scene: fn()) {
   scenarios.run(main, autostart: false, files: files, scene)
@@ -453,10 +453,10 @@ fn Model.answer_all(edit self, operations: [Operation]) -> Text {
 // its identifiers.
 fn compare_with_model(runs: [List<Operation>]) {
   var model = Model {
-    fields: [
-      Field { tag: :a, id: 2, word: :p },
-      Field { tag: :a, id: 999_999_999, word: :q },
-      Field { tag: :a, id: 5, word: :r },
+    cells: [
+      Cell { tag: :a, id: 2, word: :p },
+      Cell { tag: :a, id: 999_999_999, word: :q },
+      Cell { tag: :a, id: 5, word: :r },
     ],
   }
 
@@ -478,7 +478,7 @@ test "the driver agrees with the model through long runs" (seed: u32) with scena
 fn random_operation(edit rng: random.Rng) -> Operation {
   tag = Tag.all[rng.below(Tag.all.size)]
   words = List.filled_by(3, _ => Word.all[rng.below(Word.all.size)])
-  column = Column.all.get(rng.below(6))  // Half the time, there's none.
+  field = Field.all.get(rng.below(6))  // Half the time, there's none.
   match rng.below(32) {
     0 => :compact
     1 => :get(tag)
@@ -486,8 +486,8 @@ fn random_operation(edit rng: random.Rng) -> Operation {
     3 | 4 => :list
     5..=10 => :del(tag)
     11 => :assets
-    12 => :assets_naming(words[0], column)
-    13..=18 => :rename(words[0], words[1], column)
+    12 => :assets_naming(words[0], field)
+    13..=18 => :rename(words[0], words[1], field)
     19..=22 => :retag(tag, Tag.all[rng.below(Tag.all.size)])
     else => :put(tag, words[0], words[1], words[2])
   }

@@ -5,7 +5,7 @@
 pub type Tag = a | b | c | d
 pub type Word = p | q | r | s | t | u | v | w
 
-pub type Column = host | model | location
+pub type Field = host | model | location
 
 pub type Operation =
   | put(Tag, Word, Word, Word)
@@ -14,8 +14,8 @@ pub type Operation =
   | find(Word)
   | list
   | assets
-  | assets_naming(Word, Column?)
-  | rename(Word, Word, Column?)
+  | assets_naming(Word, Field?)
+  | rename(Word, Word, Field?)
   | retag(Tag, Tag)
   | compact
 
@@ -27,64 +27,65 @@ pub fn Operation.line(self) -> Text {
     :find(word) => "find|{word.name}\n"
     :list => "list\n"
     :assets => "assets\n"
-    :assets_naming(word, column) => "assets|{word.name}{suffix(column)}\n"
-    :rename(word, new_word, column) => "rename|{word.name}|{new_word.name}{suffix(column)}\n"
+    :assets_naming(word, field) => "assets|{word.name}{suffix(field)}\n"
+    :rename(word, new_word, field) => "rename|{word.name}|{new_word.name}{suffix(field)}\n"
     :retag(tag, new_tag) => "retag|{tag.name}|{new_tag.name}\n"
     :compact => "compact\n"
   }
 }
 
-fn suffix(column: Column?) -> Text {
-  if column is some(given) { "|{given.name}" } else { "" }
+fn suffix(field: Field?) -> Text {
+  if field is some(given) { "|{given.name}" } else { "" }
 }
 
-pub data Field { tag: Tag, id: Int, word: Word }
+// What one field of one asset holds.
+pub data Cell { tag: Tag, id: Int, word: Word }
 
-// Every asset's three fields, in order.
-pub data Model { fields: List<Field> = [] }
+// Every asset's three cells, in the order of `Field`.
+pub data Model { cells: List<Cell> = [] }
 
 pub fn Model.answer(edit self, operation: Operation) -> Text {
   match operation {
     :put(tag, host, model, location) => @put(tag, [host, model, location])
     :del(tag) => {
-      if not @fields.any(field => field.tag == tag) { return "error missing\n" }
-      @fields.retain(field => field.tag != tag)
+      if not @cells.any(cell => cell.tag == tag) { return "error missing\n" }
+      @cells.retain(cell => cell.tag != tag)
       "ok\n"
     }
     :get(tag) => {
-      words = @fields.filter(field => field.tag == tag).map(field => field.word.name)
+      words = @cells.filter(cell => cell.tag == tag).map(cell => cell.word.name)
       if words.is_empty() { "error missing\n" } else { "{words.join("|")}\n" }
     }
     :find(word) => {
-      found = @fields.first_where(field => field.word == word) else return "error missing\n"
+      found = @cells.first_where(cell => cell.word == word) else return "error missing\n"
       @symbol_line(found)
     }
     :list => {
-      var lines = @fields.sorted_by(field => field.id).map(field => @symbol_line(field))
+      var lines = @cells.sorted_by(cell => cell.id).map(cell => @symbol_line(cell))
       lines.dedup()
       "{lines.join("")}end\n"
     }
-    :assets => @asset_lines(@fields.map(field => field.tag))
-    :assets_naming(word, column) => {
-      tags = @places_of(word, column).map(at => @fields[at].tag)
+    :assets => @asset_lines(@cells.map(cell => cell.tag))
+    :assets_naming(word, field) => {
+      tags = @places_of(word, field).map(at => @cells[at].tag)
       if tags.is_empty() { "error missing\n" } else { @asset_lines(tags) }
     }
-    :rename(word, new_word, column) => @rename(word, new_word, column)
+    :rename(word, new_word, field) => @rename(word, new_word, field)
     :retag(tag, new_tag) => @retag(tag, new_tag)
     :compact => "ok\n"
   }
 }
 
-// The positions of the fields that name the word, in this column if there is one.
-fn Model.places_of(self, word: Word, column: Column?) -> List<Int> {
-  List.filled_by(@fields.size, at => at).filter(at => {
-    @fields[at].word == word and (column is none or column == Column.all[at % 3])
+// The positions of the cells that name the word, in this field if there is one.
+fn Model.places_of(self, word: Word, field: Field?) -> List<Int> {
+  List.filled_by(@cells.size, at => at).filter(at => {
+    @cells[at].word == word and (field is none or field == Field.all[at % 3])
   })
 }
 
 fn Model.asset_lines(self, tags: [Tag]) -> Text {
   lines = Tag.all.filter(tag => tags.has(tag)).map(tag => {
-    words = @fields.filter(field => field.tag == tag).map(field => field.word.name)
+    words = @cells.filter(cell => cell.tag == tag).map(cell => cell.word.name)
     "{tag.name}|{words.join("|")}\n"
   })
 
@@ -92,45 +93,45 @@ fn Model.asset_lines(self, tags: [Tag]) -> Text {
 }
 
 fn Model.put(edit self, tag: Tag, words: [Word]) -> Text {
-  var added = List<Field>()
+  var added = List<Cell>()
   for word in words {
-    seen = @fields + added
+    seen = @cells + added
     var id = 1
-    while seen.any(field => field.id == id) { id += 1 }
-    if seen.first_where(field => field.word == word) is some(known) { id = known.id }
-    added.push(Field { tag, id, word })
+    while seen.any(cell => cell.id == id) { id += 1 }
+    if seen.first_where(cell => cell.word == word) is some(known) { id = known.id }
+    added.push(Cell { tag, id, word })
   }
 
-  @fields = @fields.filter(field => field.tag != tag) + added
+  @cells = @cells.filter(cell => cell.tag != tag) + added
   "ok {added[0].id} {added[1].id} {added[2].id}\n"
 }
 
-fn Model.rename(edit self, word: Word, new_word: Word, column: Column?) -> Text {
-  places = @places_of(word, column)
+fn Model.rename(edit self, word: Word, new_word: Word, field: Field?) -> Text {
+  places = @places_of(word, field)
   first = places.first() else return "error missing\n"
-  if word == new_word { return "ok {@fields[first].id} 0\n" }
+  if word == new_word { return "ok {@cells[first].id} 0\n" }
 
   var id = 1
-  while @fields.any(field => field.id == id) { id += 1 }
-  if places == @places_of(word, none) { id = @fields[first].id }
-  if @fields.first_where(field => field.word == new_word) is some(known) { id = known.id }
+  while @cells.any(cell => cell.id == id) { id += 1 }
+  if places == @places_of(word, none) { id = @cells[first].id }
+  if @cells.first_where(cell => cell.word == new_word) is some(known) { id = known.id }
   for at in places {
-    @fields[at] = Field { tag: @fields[at].tag, id, word: new_word }
+    @cells[at] = Cell { tag: @cells[at].tag, id, word: new_word }
   }
 
   "ok {id} {places.size}\n"
 }
 
 fn Model.retag(edit self, tag: Tag, new_tag: Tag) -> Text {
-  if not @fields.any(field => field.tag == tag) { return "error missing\n" }
-  if new_tag != tag and @fields.any(field => field.tag == new_tag) { return "error taken\n" }
-  for edit field in @fields {
-    if field.tag == tag { field.tag = new_tag }
+  if not @cells.any(cell => cell.tag == tag) { return "error missing\n" }
+  if new_tag != tag and @cells.any(cell => cell.tag == new_tag) { return "error taken\n" }
+  for edit cell in @cells {
+    if cell.tag == tag { cell.tag = new_tag }
   }
 
   "ok\n"
 }
 
-fn Model.symbol_line(self, of: Field) -> Text {
-  "{of.id}|{@fields.count(field => field.id == of.id)}|{of.word.name}\n"
+fn Model.symbol_line(self, of: Cell) -> Text {
+  "{of.id}|{@cells.count(cell => cell.id == of.id)}|{of.word.name}\n"
 }
