@@ -349,16 +349,21 @@ test "the longest record is a torn write if its LF was lost" with scenarios {
   })
 }
 
-test "a put or a del that can't follow the earlier lines is damaged" with scenarios {
-  (log, number) = each(
-    ("404506fc put|a|7|h|7|h|7|h\n4135072c put|a|7|x|7|x|7|x\n", 2),
-    ("40cb0720 put|a|1|x|2|y|3|z\n131503cf retag|a|b\n062a0213 del|a\njunk\ntorn", 3),
-  )
+// The driver has to report this line of the log, and leave the log as it is.
+fn check_damaged(log: Str, number: Int) {
   with_driver([("db/labels.log", log)], () => {
     expect run_command("db", input: "assets\n")
       == CommandResult { exit_code: 3, stderr: "damaged line {number}\n" }
     expect read_file("db/labels.log") == log
   })
+}
+
+test "a put or a del that can't follow the earlier lines is damaged" with scenarios {
+  (log, number) = each(
+    ("404506fc put|a|7|h|7|h|7|h\n4135072c put|a|7|x|7|x|7|x\n", 2),
+    ("{own_log}131503cf retag|a|b\n062a0213 del|a\njunk\ntorn", 3),
+  )
+  check_damaged(log, number)
 }
 
 test "recovery replays renames with their recorded identifiers" with scenarios {
@@ -380,14 +385,10 @@ test "recovery replays renames with their recorded identifiers" with scenarios {
 test "a rename that can't follow the earlier lines is damaged" with scenarios {
   (log, number) = each(
     ("40bb071c put|a|1|x|1|x|2|y\n4e5d07f7 rename|1|x|1|z|host\n", 2),
-    ("40cb0720 put|a|1|x|2|y|3|z\n2afb05bd rename|1|x|2|y\n2b0205bc rename|2|y|1|w\n", 3),
-    ("40cb0720 put|a|1|x|2|y|3|z\n71f70992 rename|1|x|4|w|location\n", 2),
+    ("{own_log}2afb05bd rename|1|x|2|y\n2b0205bc rename|2|y|1|w\n", 3),
+    ("{own_log}71f70992 rename|1|x|4|w|location\n", 2),
   )
-  with_driver([("db/labels.log", log)], () => {
-    expect run_command("db", input: "assets\n")
-      == CommandResult { exit_code: 3, stderr: "damaged line {number}\n" }
-    expect read_file("db/labels.log") == log
-  })
+  check_damaged(log, number)
 }
 
 test "recovery replays retags" with scenarios {
@@ -410,11 +411,7 @@ test "a retag that can't follow the earlier lines is damaged" with scenarios {
     ("{own_log}131403ce retag|a|a\n", 2),
     ("{own_log}40d80721 put|b|1|x|2|y|3|z\n131503cf retag|a|b\n", 3),
   )
-  with_driver([("db/labels.log", log)], () => {
-    expect run_command("db", input: "assets\n")
-      == CommandResult { exit_code: 3, stderr: "damaged line {number}\n" }
-    expect read_file("db/labels.log") == log
-  })
+  check_damaged(log, number)
 }
 
 test "a folder or a log that can't be opened stops the driver" with scenarios {
@@ -429,16 +426,14 @@ test "a folder or a log that can't be opened stops the driver" with scenarios {
 test "each line is answered before the next one arrives" with scenarios {
   with_driver(() => {
     driver = start_command("db")
-    driver.type_text("put|a|x|x|y\nfin")
-    expect becomes_true(1s, () => driver.stdout() == "ok 1 1 2\n")
-    driver.type_text("d|x\n")
-    expect becomes_true(1s, () => driver.stdout() == "ok 1 1 2\n1|2|x\n")
+    exchange(driver, "put|a|x|x|y\nfin", "ok 1 1 2\n")
+    exchange(driver, "d|x\n", "1|2|x\n")
     driver.close_input()
     expect driver.wait_for_exit(1s) == 0
   })
 }
 
-const read_all: List<Operation> = [:list, :assets, :get(:a), :get(:b), :get(:c), :get(:d)]
+const show_table: List<Operation> = [:list, :assets, :get(:a), :get(:b), :get(:c), :get(:d)]
 
 fn input_for(operations: [Operation]) -> Text {
   operations.map(operation => operation.line()).join("")
@@ -461,7 +456,7 @@ fn compare_with_model(runs: [List<Operation>]) {
   }
 
   with_driver([("db/labels.log", "777908da put|a|2|p|999999999|q|5|r\n")], () => {
-    for run in runs + [read_all] { expect answers(input_for(run)) == model.answer_all(run) }
+    for run in runs + [show_table] { expect answers(input_for(run)) == model.answer_all(run) }
   })
 }
 
@@ -493,11 +488,11 @@ fn random_operation(edit rng: random.Rng) -> Operation {
   }
 }
 
-// What `read_all` should print after these operations.
+// What `show_table` should print after these operations.
 fn state_after(operations: [Operation]) -> Text {
   var model = Model {}
   _ = model.answer_all(operations)
-  model.answer_all(read_all)
+  model.answer_all(show_table)
 }
 
 // P4 and P8. The simulation kills the driver, cuts the power or fails the disk at each file
@@ -541,16 +536,16 @@ fn check_recovery(operations: [Operation], result: CommandResult) -> Bool {
     expect answers("compact\n") == "ok\n"
   }
 
-  recovered = answers(input_for(read_all))
+  recovered = answers(input_for(show_table))
   expect recovered == state_after(operations.first_items(answered + 1))
     or (recovered == state_after(operations[..answered]) and not has_unsaved_record)
 
   // What recovery has shown must last too, and the log must take new records.
   power_loss()
-  expect answers(input_for(read_all)) == recovered
+  expect answers(input_for(show_table)) == recovered
   expect answers("put|e|x|y|z\n").starts_with("ok ")
   power_loss()
-  expect answers("get|e\ndel|e\ncompact\n{input_for(read_all)}") == "x|y|z\nok\nok\n{recovered}"
+  expect answers("get|e\ndel|e\ncompact\n{input_for(show_table)}") == "x|y|z\nok\nok\n{recovered}"
   has_unsaved_record
 }
 
@@ -599,8 +594,7 @@ test "whatever fails while a torn write is cut off, the earlier records are kept
 test "a change that can't be written isn't answered, and stops the driver" with scenarios {
   with_driver(() => {
     driver = start_command("db")
-    driver.type_text("put|a|x|x|y\n")
-    expect becomes_true(1s, () => driver.stdout() == "ok 1 1 2\n")
+    exchange(driver, "put|a|x|x|y\n", "ok 1 1 2\n")
     set_disk_fault(each(DiskFault.full, DiskFault.error))
     driver.type_text(each("put|b|z|z|z\nlist\n", "rename|x|z\nlist\n", "retag|a|b\nlist\n"))
     expect driver.wait_for_exit(1s) == 1
@@ -646,8 +640,7 @@ test "two drivers that retag to the same tag take turns" with scenarios {
 // Starts the driver on an empty folder, and leaves it running once it has written `own_log`.
 fn start_with_asset() -> HostProcess {
   driver = start_command("db")
-  driver.type_text("put|a|x|y|z\n")
-  expect becomes_true(1s, () => driver.stdout() == "ok 1 2 3\n")
+  exchange(driver, "put|a|x|y|z\n", "ok 1 2 3\n")
   driver
 }
 
@@ -920,11 +913,11 @@ fn log_on_disk() -> (Int?, Text?) {
 }
 
 // What a backup tool may do to labels.log, without changing what it holds.
-type Visit = read_all | hard_link | chmod(Int)
+type Visit = read_log | hard_link | chmod(Int)
 
 fn Visit.perform(self) {
   main_host().run_function(() => match self {
-    :read_all => _ = io.read("db/labels.log")
+    :read_log => _ = io.read("db/labels.log")
     :hard_link => {
       io.remove("db/backup")
       file_details.make_hard_link("db/labels.log", "db/backup")
@@ -938,7 +931,7 @@ fn Visit.perform(self) {
 test "whenever the log is read, linked to or given other permissions, compact works"
     with scenarios {
   visit = each(
-    Visit.read_all,
+    Visit.read_log,
     Visit.hard_link,
     Visit.chmod(0o600),
     Visit.chmod(0o444),
