@@ -19,6 +19,9 @@ pub type Operation =
   | retag(Tag, Tag)
   | compact
 
+// The answers to these show all that a table holds.
+pub const show_table: List<Operation> = [:list, :assets, :get(:a), :get(:b), :get(:c), :get(:d)]
+
 pub fn Operation.line(self) -> Text {
   match self {
     :put(tag, host, model, location) => "put|{tag.name}|{host.name}|{model.name}|{location.name}\n"
@@ -32,6 +35,10 @@ pub fn Operation.line(self) -> Text {
     :retag(tag, new_tag) => "retag|{tag.name}|{new_tag.name}\n"
     :compact => "compact\n"
   }
+}
+
+pub fn input_for(operations: [Operation]) -> Text {
+  operations.map(operation => operation.line()).join("")
 }
 
 fn suffix(field: Field?) -> Text {
@@ -74,6 +81,10 @@ pub fn Model.answer(edit self, operation: Operation) -> Text {
     :retag(tag, new_tag) => @retag(tag, new_tag)
     :compact => "ok\n"
   }
+}
+
+pub fn Model.answer_all(edit self, operations: [Operation]) -> Text {
+  operations.map(operation => @answer(operation)).join("")
 }
 
 // The positions of the cells that name the word, in this field if there is one.
