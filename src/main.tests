@@ -29,8 +29,9 @@ pub fn answers_in_little_memory(input: [u8]) -> Text {
   }
 }
 
-// Starts the driver on an empty folder, and leaves it running once it has written `own_log`.
+// Starts the driver with no log, and leaves it running once it has written `own_log`.
 pub fn start_with_asset() -> HostProcess {
+  scenarios.remove_file("db/labels.log")
   driver = start_command("db")
   exchange(driver, "put|a|x|y|z\n", "ok 1 2 3\n")
   driver

@@ -1,12 +1,11 @@
 // The driver stops if its log or its folder is restored, and only then (R8 and R13).
 import io
-import sim
 import tasks
-import server/scenarios { CommandResult, main_host, read_file, run_command, start_command }
+import server/scenarios { CommandResult, main_host, read_file, start_command }
 import ../main {
   answers, backup, backup_list, exchange, finish, own_log, start_with_asset, with_driver,
 }
-import ./interference { Restore, Visit, log_on_disk }
+import ./interference { Restore, Visit, at_each_file_operation, log_on_disk }
 
 const same_size_log = "40600709 put|b|1|p|2|q|3|r\n"
 
@@ -24,21 +23,11 @@ fn restore_folder() {
   })
 }
 
-// Restores the log just before this file operation of two compacts, if they have that many. Returns
-// what the driver did, and whether the restored log is still there.
-fn restore_during_compacts(restore: Restore, operation: Int) -> (CommandResult, Bool)? {
-  scenarios.remove_file("db/labels.log")
-  driver = start_with_asset()
-  (result, restored) = sim.pause_at_file_operation(
-    operation,
-    1m,
-    () => finish(driver, "compact\ncompact\n"),
-    _ => {
-      restore.perform()
-      log_on_disk()
-    },
-  )
-  (result, log_on_disk() == try restored)
+// Checks a run that began with the asset a, and put b between two compacts.
+fn check_both_assets_saved(result: CommandResult) {
+  expect result == CommandResult { stdout: "ok\nok 1 2 4\nok\n" }
+  Visit.chmod(0o644).perform()
+  expect answers("get|a\nget|b\n") == "x|y|z\nx|y|w\n"
 }
 
 test "compact leaves a restored log alone, and the next start recovers from it" with scenarios {
@@ -108,9 +97,17 @@ test "whenever the log is restored, it's kept, unless that's just before a renam
   )
   with_driver(() => {
     var outcomes = List<CommandResult?>()  // It's none if the restored log was lost.
-    while restore_during_compacts(restore, outcomes.size + 1) is some((result, is_kept)) {
-      outcomes.push(if is_kept { result } else { none })
-    }
+    _ = at_each_file_operation(
+      start_with_asset,
+      "compact\ncompact\n",
+      interfere: _ => {
+        restore.perform()
+        log_on_disk()
+      },
+      check: (result, restored) => {
+        outcomes.push(if log_on_disk() == restored { result } else { none })
+      },
+    )
 
     expect outcomes.count(outcome => outcome is none) == 2
     outcomes.dedup()
@@ -122,7 +119,7 @@ test "whenever the log is restored, it's kept, unless that's just before a renam
 
 // The log is overwritten, at whatever length it has just then, before each file operation in turn.
 // Those are of a change, and of a compact that shows whether the change took the copy for its
-// own. A write has two such moments before it and two after it, and compact's rename has one.
+// own. The copy is spoiled at two moments before each write, two after it, and compact's rename.
 test "whenever the log is overwritten, that's kept, unless it's in the instant of a write"
     with scenarios {
   long = "x".repeat(255)
@@ -134,29 +131,23 @@ test "whenever the log is overwritten, that's kept, unless it's in the instant o
     ("retag|a|b", 1),
   )
   with_driver(() => {
-    var operation = 1, spoiled = 0
-    loop {
-      scenarios.remove_file("db/labels.log")
-      driver = start_with_asset()
-      (result, overwritten) = sim.pause_at_file_operation(
-        operation,
-        1m,
-        () => finish(driver, "{line}\ncompact\n"),
-        _ => {
-          (_, some(log)) = log_on_disk() else panic("there is no log")
-          Restore.copy_over("#".repeat(log.size)).perform()
-          (log_on_disk(), driver.stdout().lines().size - 1)
-        },
-      )
-      (restored, answered) = overwritten else break
-      if log_on_disk() != restored {
-        spoiled += 1
-      } else if answered == 0 {
-        expect result == refused  // The change isn't in the log, so it mustn't be answered.
-      }
-
-      operation += 1
-    }
+    var spoiled = 0
+    _ = at_each_file_operation(
+      start_with_asset,
+      "{line}\ncompact\n",
+      interfere: pause => {
+        (_, some(log)) = log_on_disk() else panic("there is no log")
+        Restore.copy_over("#".repeat(log.size)).perform()
+        (log_on_disk(), pause.stdout.lines().size - 1)
+      },
+      check: (result, (restored, answered)) => {
+        if log_on_disk() != restored {
+          spoiled += 1
+        } else if answered == 0 {
+          expect result == refused  // The change isn't in the log, so it mustn't be answered.
+        }
+      },
+    )
 
     expect spoiled == 4 * writes + 1
   })
@@ -175,17 +166,15 @@ test "compact keeps a log that's restored during the start" with scenarios {
   )
   with_driver(() => {
     var lists = List<Text>()
-    loop {
-      scenarios.write_file("db/labels.log", log)
-      (_, restored) = sim.pause_at_file_operation(
-        lists.size + 1,
-        1m,
-        () => run_command("db", input: "compact\n"),
-        _ => restore.perform(),
-      )
-      if restored is none { break }
-      lists.push(answers("list\n"))
-    }
+    _ = at_each_file_operation(
+      () => {
+        scenarios.write_file("db/labels.log", log)
+        start_command("db")
+      },
+      "compact\n",
+      interfere: _ => restore.perform(),
+      check: (_, _) => lists.push(answers("list\n")),
+    )
 
     expect lists.count(list => list != backup_list) == instants
   })
@@ -251,22 +240,13 @@ test "whenever the log is read, linked to or given other permissions, compact wo
     Visit.chmod(0),
   )
   with_driver(() => {
-    var operation = 1
-    loop {
-      scenarios.remove_file("db/labels.log")
-      driver = start_with_asset()
-      (result, visited) = sim.pause_at_file_operation(
-        operation,
-        1m,
-        () => finish(driver, "compact\nput|b|x|y|w\ncompact\n"),
-        _ => visit.perform(),
-      )
-      expect result == CommandResult { stdout: "ok\nok 1 2 4\nok\n" }
-      Visit.chmod(0o644).perform()
-      expect answers("get|a\nget|b\n") == "x|y|z\nx|y|w\n"
-      if visited is none { break }
-      operation += 1
-    }
+    undisturbed = at_each_file_operation(
+      start_with_asset,
+      "compact\nput|b|x|y|w\ncompact\n",
+      interfere: _ => visit.perform(),
+      check: (result, _) => check_both_assets_saved(result),
+    )
+    check_both_assets_saved(undisturbed)
   })
 }
 
@@ -281,25 +261,21 @@ test "compact writes a removed log anew" with scenarios {
 
 test "compact writes a log anew that's removed at any time before its rename" with scenarios {
   with_driver(() => {
-    var operation = 1
-    loop {
-      driver = start_with_asset()
-      old_log = log_on_disk()
-      (result, removed) = sim.pause_at_file_operation(
-        operation,
-        1m,
-        () => finish(driver, "compact\n"),
-        _ => {
-          found = log_on_disk()
-          scenarios.remove_file("db/labels.log")
-          found
-        },
-      )
-      if removed != old_log { break }
-      expect result == CommandResult { stdout: "ok\n" } and read_file("db/labels.log") == own_log
-      operation += 1
-    }
+    var tries = 0
+    _ = at_each_file_operation(
+      start_with_asset,
+      "compact\n",
+      interfere: pause => {
+        scenarios.remove_file("db/labels.log")
+        pause.has_new_log
+      },
+      check: (result, was_too_late) => {
+        if was_too_late { return }
+        expect result == CommandResult { stdout: "ok\n" } and read_file("db/labels.log") == own_log
+        tries += 1
+      },
+    )
 
-    expect operation > 10  // It takes more than that to write labels.tmp.
+    expect tries >= 10  // It takes more than that to write labels.tmp.
   })
 }
