@@ -2,48 +2,21 @@
 # Runs the built driver, $PROGRAM, on a full table. An argument sets the size of each field.
 import os
 import subprocess
-import sys
 import time
-import zlib
 
-ASSETS = 1_000_000
-WIDTH = int(sys.argv[1]) if len(sys.argv) > 1 else 8
-LOG = "db/labels.log"
+from full_table import ASSETS, LOG, expect, padded, record, run
+
 DRAFT = "db/labels.tmp"
-
-
-def field(letter, number):
-    return (b"%s%07d" % (letter, number)).ljust(WIDTH, b".")
-
-
-def record(payload):
-    return b"%08x %s\n" % (zlib.adler32(payload), payload)
 
 
 def asset_record(n):
     """Each asset has three labels of its own, so identifiers 1 to 3,000,000 are all live."""
-    pairs = [b"%d|%s" % (id, field(b"L", id)) for id in range(3 * n + 1, 3 * n + 4)]
-    return record(b"|".join([b"put", field(b"T", n)] + pairs))
+    pairs = [b"%d|%s" % (id, padded(b"L", id)) for id in range(3 * n + 1, 3 * n + 4)]
+    return record(b"|".join([b"put", padded(b"T", n)] + pairs))
 
 
 def asset_line(n):
-    return b"|".join([field(b"T", n)] + [field(b"L", 3 * n + k) for k in (1, 2, 3)]) + b"\n"
-
-
-def run(name, lines, code=0):
-    start = time.monotonic()
-    done = subprocess.run([os.environ["PROGRAM"], "db"], input=b"\n".join(lines), capture_output=True)
-    print(f"{name}: {time.monotonic() - start:.1f} s")
-    assert done.returncode == code, (name, done.returncode, done.stderr)
-    return done
-
-
-def expect(name, cases):
-    """Returns how many seconds it took."""
-    start = time.monotonic()
-    printed = run(name, [line for line, _ in cases]).stdout
-    assert printed == b"".join(answer + b"\n" for _, answer in cases), (name, printed[:1000])
-    return time.monotonic() - start
+    return b"|".join([padded(b"T", n)] + [padded(b"L", 3 * n + k) for k in (1, 2, 3)]) + b"\n"
 
 
 # The log is in a scattered order, so that list and compact have to sort.
@@ -52,7 +25,7 @@ os.mkdir("db")
 with open(LOG, "wb") as log:
     log.writelines(records[n * 7919 % ASSETS] for n in range(ASSETS))
 
-symbols = b"".join(b"%d|1|%s\n" % (id, field(b"L", id)) for id in range(1, 3 * ASSETS + 1))
+symbols = b"".join(b"%d|1|%s\n" % (id, padded(b"L", id)) for id in range(1, 3 * ASSETS + 1))
 expect("list and compact", [(b"list", symbols + b"end"), (b"compact", b"ok")])
 with open(LOG, "rb") as log:
     assert log.read() == b"".join(records)
@@ -69,13 +42,13 @@ assert driver.stdout.read() == b"ok\n" and driver.wait() == 0
 assert os.stat(LOG).st_mode & 0o777 == 0o600
 
 expect("get each asset", [
-    (b"get|" + field(b"T", n), b"|".join(field(b"L", 3 * n + k) for k in (1, 2, 3)))
+    (b"get|" + padded(b"T", n), b"|".join(padded(b"L", 3 * n + k) for k in (1, 2, 3)))
     for n in range(ASSETS)
 ])
 
 expect("assets", [
     (b"assets", b"".join(asset_line(n) for n in range(ASSETS)) + b"end"),
-    (b"assets|" + field(b"L", 8), asset_line(2) + b"end"),
+    (b"assets|" + padded(b"L", 8), asset_line(2) + b"end"),
 ])
 
 expect("the limit", [
@@ -83,8 +56,8 @@ expect("the limit", [
     (b"put|new|x|y|" + b"z" * 50_000_000, b"error long"),
     (b"put" + b"|" * 50_000_000, b"error malformed"),
     (b"find|x", b"error missing"),
-    (b"put|%s|x|y|z" % field(b"T", 500_000), b"ok 3000001 3000002 3000003"),
-    (b"del|" + field(b"T", 1), b"ok"),
+    (b"put|%s|x|y|z" % padded(b"T", 500_000), b"ok 3000001 3000002 3000003"),
+    (b"del|" + padded(b"T", 1), b"ok"),
     (b"put|new|u|x|v", b"ok 4 3000001 5"),
     (b"put|newer|x|y|z", b"error full"),
     (b"put|new|a|b|c", b"ok 6 1500001 1500002"),
@@ -93,13 +66,14 @@ expect("the limit", [
 # The four changes above are records too, and one more asset breaks the limit.
 with open(LOG, "ab") as log:
     log.write(asset_record(2 * ASSETS))
-assert run("one too many", [b"list"], code=3).stderr == b"damaged line %d\n" % (ASSETS + 5)
+done, _ = run("one too many", [b"list"], code=3)
+assert done.stderr == b"damaged line %d\n" % (ASSETS + 5)
 
 # Now every asset is at HQ, and has it as its model too. Their hosts have identifiers from 2 on.
 with open(LOG, "wb") as log:
-    hq = b"1|" + field(b"HQ", 0)
+    hq = b"1|" + padded(b"HQ", 0)
     log.writelines(
-        record(b"put|%s|%d|%s|%s|%s" % (field(b"T", n), n + 2, field(b"L", n), hq, hq))
+        record(b"put|%s|%d|%s|%s|%s" % (padded(b"T", n), n + 2, padded(b"L", n), hq, hq))
         for n in range(ASSETS)
     )
 
@@ -109,13 +83,13 @@ renames = []
 for n in range(25):
     split_id = 2 if n > 0 else ASSETS + 2
     renames += [
-        (b"rename|%s|%s|location" % (field(b"HQ", 0), field(b"A", n)), b"ok %d %d" % (split_id, ASSETS)),
-        (b"rename|%s|%s|location" % (field(b"A", n), field(b"B", n)), b"ok %d %d" % (split_id, ASSETS)),
-        (b"rename|%s|%s|location" % (field(b"B", n), field(b"HQ", 0)), b"ok 1 %d" % ASSETS),
-        (b"rename|%s|%s|host" % (field(b"L", n), field(b"L", 99)), b"ok 101 1"),
+        (b"rename|%s|%s|location" % (padded(b"HQ", 0), padded(b"A", n)), b"ok %d %d" % (split_id, ASSETS)),
+        (b"rename|%s|%s|location" % (padded(b"A", n), padded(b"B", n)), b"ok %d %d" % (split_id, ASSETS)),
+        (b"rename|%s|%s|location" % (padded(b"B", n), padded(b"HQ", 0)), b"ok 1 %d" % ASSETS),
+        (b"rename|%s|%s|host" % (padded(b"L", n), padded(b"L", 99)), b"ok 101 1"),
     ]
 
-find_hq = [(b"find|" + field(b"HQ", 0), b"1|%d|%s" % (2 * ASSETS, field(b"HQ", 0)))]
+find_hq = [(b"find|" + padded(b"HQ", 0), b"1|%d|%s" % (2 * ASSETS, padded(b"HQ", 0)))]
 opening = expect("open", find_hq)
 assert expect("a hundred renames", renames) < opening + 10
 assert expect("replay them", find_hq) < opening + 10
