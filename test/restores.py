@@ -45,6 +45,18 @@ class Driver:
         return self.process.returncode, output, message.strip().split("\n")[-1].split(":")[0]
 
 
+# A longer backup is moved or copied over the log.
+assert Driver().finish("put|k1|h1|m|l\nput|k2|h2|m|l\n") == (0, "ok 1 2 3\nok 4 2 3\n", "")
+backup = LOG.read_bytes()
+for restore in ["mv", "cp"]:
+    shell("rm -rf db")
+    Path("saved").write_bytes(backup)
+    driver = Driver()
+    driver.expect("put|a|x|y|z", "ok 1 2 3")
+    shell(f"{restore} saved {LOG}")
+    assert driver.finish("compact") == (1, "", "storage"), restore
+    assert LOG.read_bytes() == backup
+
 # A backup of the same length is copied over the log.
 for change in CHANGES:
     for copy in ["cp", "cp -p"]:

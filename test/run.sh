@@ -44,26 +44,3 @@ cp db/labels.log before
 expect 3 '' 'list\n' db
 grep -qx 'damaged line 2' err
 cmp before db/labels.log
-
-# A backup that's moved or copied over the log of a running driver outlasts compact.
-expect 0 'ok 1 2 3\nok 4 2 3\n' 'put|k1|h1|m|l\nput|k2|h2|m|l\n' other
-mkfifo lines answers
-for restore in mv cp; do
-  cp other/labels.log backup
-  "$PROGRAM" "$restore" < lines > answers 2> err &
-  exec 3> lines 4< answers
-  echo 'put|a|x|y|z' >&3
-  read -r answer <&4
-  test "$answer" = 'ok 1 2 3'
-
-  "$restore" backup "$restore/labels.log"
-  echo compact >&3
-  exec 3>&-
-  code=0
-  wait $! || code=$?
-  test "$code" = 1
-  test -z "$(cat <&4)"
-  exec 4<&-
-  grep -q storage err
-  cmp other/labels.log "$restore/labels.log"
-done
