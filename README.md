@@ -1,52 +1,101 @@
 # Asset label symbol table
 
-A library that stores the hostnames, models and locations of an inventory's assets as small identifiers, in a log that survives crashes, and a driver for it. SPEC.md has the details, and NOTES.md has what it leaves open.
+This program keeps an inventory of computers. Each computer is an *asset*, which is known by its *tag* and has three *fields*: a host, a model and a location. The text in a field is a *label*. Since many assets share a label, the program gives each label a small number, its *identifier*, and counts the fields that name it. Every change is saved in a log before it's answered, so it survives a crash.
 
-## The driver
-`stet build` writes tmp/main, which takes a data folder and answers each line of standard input.
+There is a library, and a command that runs it, called the *driver*. SPEC.md has the exact rules, and NOTES.md has those that must always hold and some finer points.
 
-    $ printf 'put|a|x|x|y\nput|a|z|z|y\nget|a\nlist\n' | tmp/main data
-    ok 1 1 2
-    ok 3 3 2
-    z|z|y
-    2|1|y
-    3|2|z
+## Running the driver
+Run `stet build`, which writes the driver to tmp/main. It takes a data folder, which it creates if needed, and answers each line of standard input.
+
+`put|TAG|HOST|MODEL|LOCATION` creates or replaces an asset. It answers with the identifiers of the host, the model and the location. These two assets share T14 and HQ, so both answers end with 2 and 3.
+
+    $ printf 'put|pc1|web1|T14|HQ\nput|pc2|web2|T14|HQ\n' | tmp/main data
+    ok 1 2 3
+    ok 4 2 3
+
+`get` shows an asset's three labels. `find` shows one label as `IDENTIFIER|COUNT|LABEL`, so `3|2|HQ` means that HQ has identifier 3, and that two fields name it. `list` shows every label in that way.
+
+    $ printf 'get|pc1\nfind|HQ\nlist\n' | tmp/main data
+    web1|T14|HQ
+    3|2|HQ
+    1|1|web1
+    2|2|T14
+    3|2|HQ
+    4|1|web2
     end
 
-`assets` shows which machines name a label, and `rename` corrects it in all of them at once. Either can end with `|host`, `|model` or `|location`, to look at that field alone.
+`rename` changes a label in all the assets at once, and answers with the new label's identifier and the number of fields that changed. `assets` shows the assets that name a label, or all of them if it's given none. After its labels, either can take `|host`, `|model` or `|location`, to look at that field alone.
 
-    $ printf 'put|b|y|t14|y\nassets|y|location\nrename|y|Berlin|location\nassets\n' | tmp/main data
-    ok 2 1 2
-    a|z|z|y
-    b|y|t14|y
-    end
-    ok 4 2
-    a|z|z|Berlin
-    b|y|t14|Berlin
+    $ printf 'rename|HQ|Berlin\nassets|Berlin|location\n' | tmp/main data
+    ok 3 2
+    pc1|web1|T14|Berlin
+    pc2|web2|T14|Berlin
     end
 
-`retag` gives an asset a new tag in one step. It's refused with `error taken` if another asset has that tag, so to replace that one, `del` it first.
+`retag` gives an asset a new tag, and `del` deletes an asset. A retag is refused if another asset has the new tag, so to replace that one, delete it first. `compact` replaces the log, data/labels.log, with one that has a single line for each asset.
 
-    $ printf 'retag|a|b\nretag|a|c\nassets\n' | tmp/main data
+    $ printf 'retag|pc1|pc2\ndel|pc2\nretag|pc1|pc2\ncompact\nassets\n' | tmp/main data
     error taken
     ok
-    b|y|t14|Berlin
-    c|z|z|Berlin
+    ok
+    ok
+    pc2|web1|T14|Berlin
     end
 
-A driver from before `retag` calls its record damaged, so run `compact` before you go back to one.
+Below, a *change* is a put, a del, a rename or a retag.
 
-## A damaged log
-A start cuts off up to 1,067 bytes after the log's last LF, since a crash can leave that much of a record. **Damage at the end that's so short passes for a torn write,** and the changes in it are lost with no warning. If there's more, or a complete line is damaged, the driver prints `damaged line N`, exits with 3 and changes nothing.
+## What's proved
+`stet prove` proves these of the library, for every input.
+- **Counts and identifiers are right.** A label's count is always the number of fields that name it, and it has one identifier of its own for exactly as long as a field does. A new label gets the identifier that SPEC.md says, and identifiers never run out.
+- **A change does just what was asked.** It gives the answer that SPEC.md says, and touches no other asset. A rename to another label changes exactly the assets that `assets` listed for the same label and field. A refusal gives the first reason that applies, and changes nothing.
+- **Get, find, list and assets show just what the table holds,** in the right order.
+- **A change is saved before it succeeds.** Its line is appended to the open log and synced, and reads back as the same change. A rename or a retag to the same text writes nothing.
+- **A start that can read the log replays all of it in order, or reports its first damaged line.** It cuts off at most 1,067 bytes, and nothing if the log is damaged.
+- **Compact makes one record for each asset, and syncs the new log before it replaces the old one.** Replaying those records gives a table with the same answers. That the records reach the file is only tested.
+- **Before a change is written or the log is replaced, the folder and the log's modification time are checked.** That this is enough to notice a restored backup is only tested.
 
-## Restoring a backup
-**Stop the driver before you restore `labels.log` or the whole folder.** If you don't, the next put, del, rename, retag or compact that would write stops with `storage` and leaves the restored log alone, and the next start recovers from it. Until then, operations that write nothing answer from memory. That check has limits:
+Each proof is about one call, and none is about a crash, a second program, or what the file keeps from one run to the next. They trust Stet's `io` library, and suppose that there's enough memory and that nothing else changes the log while it's read. `stet prove --list-claims` prints exactly what they say.
+
+## What's only tested
+`stet test --scripts` tests these, on a simulated disk or with the built driver.
+- A kill, a power cut or a disk failure keeps every answered change, and the one under way wholly or not at all. NOTES.md has the one exception, which is why you should run `compact` after a disk failure.
+- Restarting or compacting never changes a later answer. The driver is compared with a slow, plain model.
+- The driver stops after a restore and leaves the restored log alone, within the limits below.
+- On a working disk, the driver doesn't stop if its files are left alone, if the log is only read or linked to, or if the folder is only moved.
+- Compact's new log has the old one's last mode, owner and group.
+- Two drivers on one folder take turns.
+- The driver reads its lines, refuses those of the wrong form, prints its answers and exits as SPEC.md says.
+
+## Limits
+
+### Input and folders
+- **A last line that was cut short is carried out,** since it needs no line feed (LF). If the sender of `del|pc10` dies after `del|pc1`, the driver deletes pc1.
+- A second program on a folder waits until the first has closed it. So **a driver that's piped into another on the same folder can hang** on a long listing. Save the listing in a file first.
+- A snapshot made of hard links, as by `cp -al`, shares the original's log, so it isn't a backup.
+- A folder such as `new/../db` isn't created if `new` is absent.
+- A driver from before `retag` calls its record damaged, so run `compact` before you go back to one.
+
+### A damaged log
+A crash can leave part of a record, so a start cuts off up to 1,067 bytes after the log's last LF. **Damage at the end that's so short is cut off too,** and the changes in it are lost with no warning. If there's more, or a complete line is damaged, the driver prints `damaged line N`, exits with 3 and changes nothing.
+
+### Restoring a backup
+**Stop the driver before you restore `labels.log` or the whole folder, and start none until that's done.** A driver that starts while a backup is being copied in can spoil it, and so can a busy one. It's safer to copy the backup beside the log, and then move the copy into place.
+
+If a driver is still running, its next change or compact that would write stops with `storage` and leaves the restored log alone, and the next start recovers from it. Until then, operations that write nothing answer from memory. That check has limits:
 - It looks at which file the log is, its length and its modification time, and doesn't read it. So **an overwrite that leaves both the length and the modification time as they were may be missed,** as one can within a tick of the disk's clock after the driver's last write.
 - For the same reason, **a mere `touch` of the log may stop the driver.** Nothing that was answered is lost, so just start it again.
-- It misses a change in the instant before compact's rename. In the same way, a copy over the log can be spoiled if it comes in the instant in which a put, a del, a rename or a retag writes, or the start cuts off a torn write.
+- It misses a restore in the instant before compact replaces the log. In the same way, a copy over the log can be spoiled if it comes in the instant in which a change is written, or a start cuts off the log's end.
 - A swap of the folder during an operation may go unnoticed until the next, so that one change can be answered and go to the old folder. A folder that was only moved isn't a restore, and the driver keeps to it.
 
-If the log has been removed, compact writes it anew from the table. But if that happens in the instant after its rename, it stops with `storage`, and the log is empty or absent. Reading the log, changing its permissions or making a hard link to it does no harm to a running driver. Compact's new log has the old one's last permissions, even if that was removed. Only a change in the instant when the log is replaced can be undone.
+If the log has been removed, a change stops with `storage`, but compact writes the log anew from the table. If it's removed in the instant after compact has replaced it, compact stops with `storage` too, and the log is empty or absent.
+
+Reading the log, changing its permissions or making a hard link to it does no harm to a running driver. Compact's new log has the old one's last permissions, even if that was removed. Only permissions that are set in the instant when the log is replaced can be undone.
+
+### Size and speed
+- A tag or a label holds at most 255 bytes, and a full table has 1,000,000 assets. The log and standard input are read in pieces, so a line of any length takes little memory.
+- With a full table and 3,000,000 short labels, a start takes about a second. With 255 bytes in every field, it takes about 4 seconds and 2.2 GB.
+- A rename passes over all the assets if it's confined to a field, or if its new label is already in use. On a full table, a hundred of those take about 2 seconds, and **thousands take tens of seconds. So does each start, until the next `compact`.**
+- A retag takes about as long as a put, however full the table is.
 
 ## The library
 The library is for this project's modules, and isn't a package. Other tools run the driver.
@@ -71,61 +120,4 @@ fn main() {
 }
 ```
 
-A call fails with a `Refusal` or an `io.Error`, and `open` with `Damaged` or an `io.Error`. After an `io.Error` the store is closed, so open a new one. The step function is `Inventory.step`, in src/inventory.stet, and uses no files.
-
-## What's proved
-The proofs are about the library. The driver's reading and printing, and what a crash leaves, are only tested. R1, P1 and so on are SPEC.md's rules and promises.
-
-**The table in memory** (src/inventory/promises.stet)
-- A label's count is always the number of fields that name it, and its identifier is in use exactly as long as a field does (P1). No label has two identifiers, and every tag and label is a valid field.
-- A put of valid fields is accepted exactly when its tag exists or there are fewer than 1,000,000 assets (P2).
-- A refusal changes nothing, and gives the first reason that applies: `malformed`, `long`, `missing`, and then `taken` or `full`.
-- In a put, each new label gets the least identifier that's free, as R2 says, and an existing label keeps its own (P3).
-- A change to the table always gets an answer, given enough memory. Identifiers never run out, and reusing one doesn't make the list of free ones grow.
-- After a put, get returns its labels, and after a del the asset is gone. Neither changes another asset.
-- Find gives a label's identifier and true count. List gives those for every label, once each, by ascending identifier.
-- Assets gives just the assets that were asked for, once each, in bytewise tag order, with their labels (R9). It refuses a valid label only if no asset matches.
-- A rename of valid labels is accepted exactly when it matches a field, however full the table is. It changes every field that it matches and nothing else of any asset, and answers with R11's identifier and the number of fields changed. A rename of a label to itself changes nothing (R10).
-- A rename to another label changes exactly the assets that `assets` listed for the same label and field (P6, in src/inventory/harms.stet).
-- A retag of valid tags is accepted exactly when an asset has the old tag and no other has the new one, however full the table is. The asset keeps its labels and identifiers, and the old tag is free (P7). No other asset changes, and list and find answer as before. A retag to the same tag changes nothing (R12).
-- Recovery accepts a record exactly when R6 allows it, and uses the identifiers that were recorded.
-
-**The log's lines** (src/format.stet)
-- A change is written as the one line that SPEC.md gives, with its checksum, and reads back as the same change.
-- No other line is read as that change, and no line makes decoding or replaying panic.
-
-**The store** (src/store.stet)
-- An open store gives the table's answers.
-- A change succeeds only after its line, and nothing else, has been appended and synced (R3). The LF is written only once every earlier 512-byte sector of the line is synced. A failed write or sync closes the store.
-- A refusal, a listing, a rename of a label to itself or a retag to the same tag writes nothing.
-- Opening takes the folder's lock, and then replays the complete lines of labels.log in order, from an empty table. Only if all are accepted does it cut anything off, and then just what follows the last LF, which is at most 1,067 bytes. In `damaged line N`, N is the first line that breaks R6, or else a longer end than that (R4 to R6).
-- Compact makes one record for each asset, in bytewise tag order, and leaves the table alone. It then syncs labels.tmp, renames it over the log and syncs the folder, in that order (R7). Later changes go to the new log. That the records reach labels.tmp is only tested.
-- After it has written labels.tmp, compact looks at labels.log again, and renames only if that's absent, or is still the store's own file with the same length and modification time (R8). After the rename, it succeeds only if the log is the file that it saw as labels.tmp, with the same length and time. Neither check looks at the contents.
-- A change is written only after the open log was seen to have the modification time that the store last noted (R8). That the store notes the right time is only tested.
-- A change or a compact writes only after it has looked up the store's name, and found no other folder there (R13). That it stops if the lookup fails, and goes on if the folder was only moved, is only tested.
-
-**Reopening and compacting** (src/inventory/reopening.stet)
-- Replaying a change's record has the same effect as the change.
-- Replaying the records that compact makes gives back the same assets, labels and identifiers.
-- Two tables with the same assets, labels and identifiers give the same answers, now and after any change.
-
-These are the steps of P5, that reopening or compacting never changes a later answer. They're proved of small functions that make the same calls to the table as the store does. No proof joins them through the file, from one run to the next, so P5 as a whole is only tested.
-
-**Where the proofs stop.** Each is about one call, and none is about a crash or a second program. They trust Stet's `io` library, and suppose that nothing else changes the log while it's read. A change is proved to be appended to the file that the store has open, but not that this is still labels.log, or still holds what the store left there. So it isn't proved that a put, a del, a rename or a retag notices every restored log.
-
-## What's only tested
-- A kill, also during compact or recovery, keeps every answered change, and the one under way wholly or not at all, even a rename of many assets (P4). It leaves a retagged asset with just one of its two tags (P8). The same goes for a power cut or a disk failure, with one exception that NOTES.md explains. If a record's sync fails and it isn't cut off, which takes a kill or a second failure too, the log needs `compact`. The tests show that the log is safe again after that.
-- Reopening and compacting never change later answers (P5). The driver is compared with a plain model.
-- That the lines which compact encodes reach labels.tmp, and that opening and compacting succeed on a disk that works, also after the log was read, linked to, given other permissions or removed.
-- That a store which nothing else touches never stops with `storage`.
-- That the new log has the old one's last mode, owner and group. It's proved only that compact asks for them to be copied from the open log, between writing labels.tmp and renaming it.
-- That a restored log stays as it was, whichever of compact's file operations the restore comes before, except the rename itself. Also that a put, a del, a rename or a retag stops with `storage` after a restore, or after an overwrite of the same length at any of its file operations but those around a write.
-- The driver: splitting its input, shortening a huge line (it's proved only that shortening one field keeps its verdict), refusing an unknown operation, a wrong field count or a wrong FIELD, printing answers, and exit codes.
-- Two drivers on one folder take turns. A store that has failed lets go of its folder, and one whose folder is only moved keeps to it. One that was waiting while the folder was swapped stops at its first change.
-
-## Size
-test/large.py runs a full table of 1,000,000 assets and 3,000,000 labels. Recovering it takes about a second with short fields. With 255 bytes in every field, it takes about 4 seconds and 2.2 GB. The log and standard input are read in pieces, so a line of any length takes little memory.
-
-A rename passes over all the assets, unless it has no FIELD and its new label isn't live. On a full table, a hundred renames, most of which change every asset, take about 2 seconds. Each start takes as long again to replay them, until the next `compact`.
-
-A retag takes about as long as a put, however full the table is. test/large_retags.py gives all 1,000,000 assets new tags.
+A call fails with a `Refusal` or an `io.Error`, and `open` with `Damaged` or an `io.Error`. After an `io.Error`, the store lets go of its folder and fails every later call, so open a new one. The step function is `Inventory.step`, in src/inventory.stet, and uses no files.
